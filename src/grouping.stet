@@ -1,0 +1,111 @@
+// The ways to group a sentence's connecting words, and which cases each way covers.
+
+// The most conditions that are checked in one sentence. A Case has a bit for each.
+pub const max_conditions = 8
+
+pub type Position = Int where 0 <= it < max_conditions
+
+pub table Connective | word: Str {
+  both               | "and"
+  either             | "or"
+  unless             | "unless"
+}
+
+// A pair of brackets at `position` in its sentence. A condition may be written more than once, so
+// it's identified by the position where it first appears.
+pub data Term { position: Position, condition: Position }
+
+// A combination of conditions, with a bit set for each one that holds.
+pub type Case = u8
+
+pub fn holds(case: Case, condition: Position) -> Bool { ((case >> condition) & 1) == 1 }
+
+pub type Grouping = term(Term) | join(Grouping, Connective, Grouping)
+
+pub spec fn is_covered(grouping: Grouping, case: Case) -> Bool {
+  match grouping {
+    :term(term) => holds(case, term.condition)
+    :join(left, :both, right) => is_covered(left, case) and is_covered(right, case)
+    :join(left, :either, right) => is_covered(left, case) or is_covered(right, case)
+    :join(left, :unless, right) => is_covered(left, case) and not is_covered(right, case)
+  }
+}
+
+pub fn Grouping.covers(self, case: Case) -> Bool {
+  claim result == is_covered(self, case)
+
+  match self {
+    :term(term) => holds(case, term.condition)
+    :join(left, :both, right) => left.covers(case) and right.covers(case)
+    :join(left, :either, right) => left.covers(case) or right.covers(case)
+    :join(left, :unless, right) => left.covers(case) and not right.covers(case)
+  }
+}
+
+pub spec fn terms_of(grouping: Grouping) -> [Term] {
+  claim result.size >= 1
+
+  match grouping {
+    :term(term) => [term]
+    :join(left, _, right) => terms_of(left) + terms_of(right)
+  }
+}
+
+pub spec fn connectives_of(grouping: Grouping) -> [Connective] {
+  claim result.size == terms_of(grouping).size - 1
+
+  match grouping {
+    :term(_) => []
+    :join(left, connective, right) => connectives_of(left) + [connective] + connectives_of(right)
+  }
+}
+
+// Whether the grouping, with its parentheses taken out, is this sentence.
+pub spec fn spells(grouping: Grouping, terms: [Term], connectives: [Connective]) -> Bool {
+  terms_of(grouping) == terms and connectives_of(grouping) == connectives
+}
+
+pub fn all_groupings(terms: [Term], connectives: [Connective]) -> List<Grouping> {
+  require terms.size == connectives.size + 1
+
+  // None is made up, and none is missed.
+  claim every grouping in result { spells(grouping, terms, connectives) }
+  claim every grouping: Grouping {
+    if spells(grouping, terms, connectives) { result.has(grouping) }
+  }
+
+  if connectives.is_empty() { return [:term(terms[0])] }
+
+  var groupings = List<Grouping>()
+  for at, connective in connectives {
+    invariant every grouping in groupings { spells(grouping, terms, connectives) }
+    invariant every grouping: Grouping {
+      if spells(grouping, terms, connectives) and outermost(grouping) < at {
+        groupings.has(grouping)
+      }
+    }
+
+    lefts = all_groupings(terms[..at + 1], connectives[..at])
+    rights = all_groupings(terms[at + 1..], connectives[at + 1..])
+    groupings.append(all_joins(lefts, connective, rights))
+  }
+
+  groupings
+}
+
+// The index of the connective that's outside all parentheses.
+spec fn outermost(grouping: Grouping) -> Int {
+  if grouping is :join(left, _, _) { connectives_of(left).size } else { 0 }
+}
+
+fn all_joins(lefts: [Grouping], connective: Connective, rights: [Grouping]) -> List<Grouping> {
+  claim every grouping: Grouping {
+    result.has(grouping)
+      == (grouping is :join(left, middle, right)
+        and lefts.has(left)
+        and middle == connective
+        and rights.has(right))
+  }
+
+  lefts.flat_map(left => rights.map(right => Grouping.join(left, connective, right)))
+}
