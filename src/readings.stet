@@ -1,0 +1,88 @@
+// Which groupings differ in meaning, and the cases that show it.
+import ./grouping { Case, Grouping, is_covered }
+
+const case_count = 256
+
+pub spec fn agree(a: Grouping, b: Grouping) -> Bool {
+  every case: Case { is_covered(a, case) == is_covered(b, case) }
+}
+
+// Keeps the first grouping that has each meaning.
+pub fn distinct_readings(groupings: [Grouping]) -> List<Grouping> {
+  claim every reading in result { groupings.has(reading) }
+  claim every candidate in groupings {
+    any reading in result { agree(candidate, reading) }
+  }
+
+  claim all_differ(result)
+
+  var readings = List<Grouping>(), tables = List<List<Bool>>()
+  for at, candidate in groupings {
+    invariant tables.size == readings.size
+    invariant every i in 0..readings.size { is_table_of(tables[i], readings[i]) }
+    invariant every reading in readings { groupings.has(reading) }
+    invariant every seen in groupings[..at] {
+      any reading in readings { agree(seen, reading) }
+    }
+
+    invariant all_differ(readings)
+
+    outcomes = truth_table(candidate)
+    prove every i in 0..readings.size {
+      (tables[i] == outcomes) == agree(candidate, readings[i])
+    } by {
+      tables_decide_agreement(outcomes, candidate, tables[i], readings[i])
+    }
+
+    if not tables.has(outcomes) {
+      readings.push(candidate)
+      tables.push(outcomes)
+    }
+  }
+
+  readings
+}
+
+pub spec fn all_differ(readings: [Grouping]) -> Bool {
+  every i in 0..readings.size {
+    every j in 0..readings.size { i == j or not agree(readings[i], readings[j]) }
+  }
+}
+
+spec fn is_table_of(outcomes: [Bool], reading: Grouping) -> Bool {
+  outcomes.size == case_count and every case: Case { outcomes[case] == is_covered(reading, case) }
+}
+
+fn truth_table(reading: Grouping) -> List<Bool> {
+  claim is_table_of(result, reading)
+
+  List.filled_by(case_count, case => reading.covers(u8(case)))
+}
+
+proof fn tables_decide_agreement(a_table: [Bool], a: Grouping, b_table: [Bool], b: Grouping) {
+  require is_table_of(a_table, a), is_table_of(b_table, b)
+  claim (a_table == b_table) == agree(a, b)
+}
+
+// A case, with the indexes of a reading that covers it and one that excludes it.
+pub data Example { case: Case, covered_by: Size, excluded_by: Size }
+
+// Finds a case that separates two of the readings, unless they agree. It has as few conditions
+// holding as possible, which makes it the easiest to picture.
+pub fn separating_example(readings: [Grouping], a: Size, b: Size) -> Example? {
+  require a < readings.size, b < readings.size
+
+  claim (result is none) == agree(readings[a], readings[b])
+  claim if result is some(example) {
+    [(a, b), (b, a)].has((example.covered_by, example.excluded_by))
+      and is_covered(readings[example.covered_by], example.case)
+      and not is_covered(readings[example.excluded_by], example.case)
+  }
+
+  disputed = List
+    .filled_by(case_count, case => u8(case))
+    .filter(case => readings[a].covers(case) != readings[b].covers(case))
+  simplest = try disputed.min_by(case => case.count_ones())
+  (covered_by, excluded_by) = if readings[a].covers(simplest) { (a, b) } else { (b, a) }
+  Example { case: simplest, covered_by, excluded_by }
+}
