@@ -1,0 +1,62 @@
+// Reads a sentence such as "We cover [flood] or [storm] unless [the home is empty]."
+import unicode
+import ./grouping { Connective }
+
+// `opening` and `ending` are the words before the first condition and after the last.
+pub data Sentence {
+  opening: Text,
+  conditions: List<Text>,
+  connectives: List<Connective>,
+  ending: Text,
+} where conditions.size == connectives.size + 1
+
+pub type Mistake = unclosed_bracket | unopened_bracket | empty_condition | not_joined(after: Text)
+
+pub fn Mistake.advice(self) -> Text {
+  match self {
+    :unclosed_bracket => "A [ has no ] to close it."
+    :unopened_bracket => "A ] has no [ to open it."
+    :empty_condition => "A pair of brackets is empty."
+    :not_joined(after) => "Join [{after}] to the next condition with just “and”, “or” or “unless”. "
+      + "Any other words belong inside the brackets."
+  }
+}
+
+// Returns none for text that has no brackets.
+pub fn parse(text: Str) -> Sentence? {
+  (opening, bracketed) = text.cut('[')
+  if opening.has(']') { fail Mistake.unopened_bracket }
+
+  var conditions = List<Text>(), connectives = List<Connective>(), following: Str = ""
+  for piece in (try bracketed).split('[') {
+    (wording, some(after)) = piece.cut(']') else fail Mistake.unclosed_bracket
+    if after.has(']') { fail Mistake.unopened_bracket }
+    if unicode.trim(wording).is_empty() { fail Mistake.empty_condition }
+
+    if conditions.last() is some(previous) {
+      connectives.push(parse_connective(following) else fail Mistake.not_joined(previous))
+    }
+
+    conditions.push(on_one_line(wording))
+    following = after
+  }
+
+  Sentence {
+    opening: on_one_line(opening),
+    conditions,
+    connectives,
+    ending: on_one_line(following),
+  }
+}
+
+// No other word is skipped, since it could change the meaning, as "not" would.
+fn parse_connective(between: Str) -> Connective? {
+  word = unicode.trim_where(between, is_pause)
+  Connective.all.first_where(connective => word.equals_no_case_ascii(connective.word))
+}
+
+pub fn is_pause(char: Char) -> Bool { char.is_space() or char is ',' | ';' }
+
+pub fn on_one_line(text: Str) -> Text {
+  text.lines().map(line => unicode.trim(line)).filter(line => not line.is_empty()).join(" ")
+}
