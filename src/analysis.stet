@@ -1,0 +1,71 @@
+// Works out a sentence's readings.
+import unicode
+import ./grouping { Grouping, Term, all_groupings, max_conditions, spells }
+import ./readings { agree, all_differ, distinct_readings }
+import ./sentence { Sentence }
+
+pub type Analysis {
+  pub readonly sentence: Sentence,
+  pub readonly terms: List<Term>,
+  pub readonly readings: List<Grouping>,
+}
+  claim @terms.size == @sentence.conditions.size
+  claim every position, term in @terms { term.position == position }
+
+  // Each reading is a grouping of the sentence, and each grouping means the same as just one.
+  claim every reading in @readings { spells(reading, @terms, @sentence.connectives) }
+  claim every candidate: Grouping {
+    if spells(candidate, @terms, @sentence.connectives) {
+      any reading in @readings { agree(candidate, reading) }
+    }
+  }
+  claim all_differ(@readings)
+
+// Returns none if the sentence has too many conditions to check.
+pub fn analyze(written: Sentence) -> Analysis? {
+  claim (result is none) == (written.conditions.size > 8)
+  claim if result is some(analysis) { analysis.sentence == written }
+
+  if written.conditions.size > max_conditions { return none }
+
+  terms = identify(written.conditions.map(wording => condition_key(wording)))
+  groupings = all_groupings(terms, written.connectives)
+  Analysis { sentence: written, terms, readings: distinct_readings(groupings) }
+}
+
+// Wordings that differ only in capitals or spacing name the same condition.
+fn condition_key(wording: Str) -> Text { unicode.name_key(unicode.words(wording).join(" ")) }
+
+fn identify(keys: [Text]) -> List<Term> {
+  require keys.size <= max_conditions
+
+  claim result.size == keys.size
+  claim every position, term in result { term.position == position }
+
+  // No case can make a condition hold in one place and fail in another.
+  claim every i in 0..keys.size {
+    every j in 0..keys.size {
+      (result[i].condition == result[j].condition) == (keys[i] == keys[j])
+    }
+  }
+
+  List.filled_by(keys.size, position => {
+    condition = keys.find(keys[position]) else panic("a list has its own items")
+    Term { position, condition }
+  })
+}
+
+// Writes a reading with parentheses, as in "([flood] or [storm]) and [occupied]".
+pub fn Analysis.parenthesized(self, reading: Grouping) -> Text {
+  match reading {
+    :term(term) => "[{@sentence.conditions[term.position]}]"
+    :join(left, connective, right) =>
+      "{@operand(left, connective)} {connective.word} {@operand(right, connective)}"
+  }
+}
+
+// A run of ands, or of ors, means the same however it's grouped.
+fn Analysis.operand(self, side: Grouping, outer: grouping.Connective) -> Text {
+  needs_parentheses = side is :join(_, inner, _) and (inner != outer or inner is :unless)
+  if needs_parentheses { "({@parenthesized(side)})" } else { @parenthesized(side) }
+}

@@ -1,0 +1,44 @@
+// Sentences for tests to share.
+import ./analysis { Analysis, analyze }
+import ./sentence
+
+pub fn analyzed(text: Str) -> Analysis {
+  analyze(sentence.parse(text) else panic("it has no conditions")) else panic("it's too long")
+}
+
+// A connecting word, and the condition that follows it.
+pub data Link { word: WordIndex, name: NameIndex }
+pub type WordIndex = Int where 0 <= it < 3
+pub type NameIndex = Int where 0 <= it < 8
+pub type Links = List<Link> where it.size <= 7
+
+pub const words = ["and", "or", "unless"]
+
+// The conditions are named c0 to c7, and the first is always c0.
+pub fn chain(links: [Link]) -> Text {
+  "[c0]" + links.map(link => " {words[link.word]} [c{link.name}]").join("")
+}
+
+// Every choice of this many connecting words, between conditions that all differ.
+pub fn every_chain(size: Size) -> List<List<Link>> {
+  if size == 0 { return [[]] }
+  every_chain(size - 1)
+    .flat_map(links => [0, 1, 2].map(word => links + [Link { word, name: size }]))
+}
+
+// The case in which cN holds if `truths[N]` does.
+pub fn case_for(found: Analysis, truths: [Bool]) -> u8 {
+  var case: u8 = 0
+  for term in found.terms {
+    if truths[name_index(found.sentence.conditions[term.position])] { case |= 1 << term.condition }
+  }
+
+  case
+}
+
+pub fn name_index(name: Str) -> Int { name.trim_prefix("c").to_int() else panic("it isn't cN") }
+
+pub fn every_combination(size: Size) -> List<List<Bool>> {
+  if size == 0 { return [[]] }
+  every_combination(size - 1).flat_map(truths => [truths + [false], truths + [true]])
+}
