@@ -1,0 +1,93 @@
+// Writes a reading as an indented list, and recognizes such a list in a file.
+import unicode
+import ./analysis { Analysis }
+import ./grouping { Grouping }
+import ./outline { Heading, Line }
+import ./sentence { is_pause }
+
+const indent = "    "
+
+table heading_text(heading: Heading, is_negated: Bool) -> Str {
+  :all_of | false => "all of these:"
+  :all_of | true  => "not all of these:"
+  :any_of | false => "at least one of these:"
+  :any_of | true  => "none of these:"
+}
+
+pub fn rewrite(found: Analysis, reading: Grouping) -> Text {
+  var lines = List<Text>()
+  opening = unicode.trim_where(found.sentence.opening, is_pause)
+  if opening.bytes.last() is some(last) {
+    lines.push(if last is ':' | '.' | '?' | '!' { opening } else { "{opening}:" })
+  }
+
+  for line in outline.lay_out(reading) { lines.push(line_text(line, found.sentence.conditions)) }
+
+  ending = unicode.trim_where(found.sentence.ending, is_pause).trim_prefix(". ")
+  if ending is not "" | "." { lines.push(ending) }
+  lines.join("\n")
+}
+
+fn line_text(line: Line, conditions: [Text]) -> Text {
+  content: Text = match line.entry {
+    :heading(heading) => heading_text(heading, line.is_negated)
+    :term(term) if line.is_negated => "not [{conditions[term.position]}]"
+    :term(term) => "[{conditions[term.position]}]"
+  }
+
+  "{indent.repeat(line.depth)}- {content}"
+}
+
+// Whether the text is meant as a list, even if an edit has damaged it.
+pub fn has_list(text: Str) -> Bool { text.lines().any(line => is_heading(line)) }
+
+// Returns the words above and below the list, or none if the text isn't one well-formed list.
+pub fn words_around_list(text: Str) -> Text? {
+  lines = text.lines()
+  start = try lines.find_where(line => is_heading(line))
+  last = try lines.find_last_where(line => is_heading(line) or is_condition(line))
+  around = (lines[..start] + lines[last + 1..]).join(" ")
+  if around.has('[') or around.has(']') or not is_well_nested(lines[start..last + 1]) {
+    return none
+  }
+
+  around
+}
+
+// There's one outermost item, each heading has items below it, and those line up with each other.
+fn is_well_nested(lines: [Str]) -> Bool {
+  var open_margins = List<Int>(), expects_first_item = true
+  for line in lines {
+    if not is_heading(line) and not is_condition(line) { return false }
+
+    margin = line.bytes.skip(0, " ")
+    if line.get(margin) != '-' { return false }  // A tab's width depends on what shows it.
+
+    if expects_first_item {
+      if open_margins.any(outer => outer >= margin) { return false }
+      open_margins.push(margin)
+    } else {
+      level = open_margins.find(margin) else return false
+      if level == 0 { return false }
+      open_margins.truncate(level + 1)
+    }
+
+    expects_first_item = is_heading(line)
+  }
+
+  not expects_first_item
+}
+
+fn is_heading(line: Str) -> Bool {
+  content = line.trim().strip_prefix("- ") else return false
+  Heading.all.any(
+    heading => content == heading_text(heading, false) or content == heading_text(heading, true)
+  )
+}
+
+fn is_condition(line: Str) -> Bool {
+  content = line.trim().strip_prefix("- ") else return false
+  bracketed = content.trim_prefix("not ").strip_prefix("[") else return false
+  wording = bracketed.strip_suffix("]") else return false
+  not wording.has('[') and not wording.has(']') and not unicode.trim(wording).is_empty()
+}
