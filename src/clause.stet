@@ -1,0 +1,57 @@
+// A piece of wording, and what the editor finds in it.
+import unicode
+import ./analysis { Analysis, analyze }
+import ./list_text
+import ./sentence { Mistake }
+
+pub type Finding = no_conditions | list | checked(Analysis) | unchecked(Obstacle)
+
+pub type Obstacle = too_many_conditions(Size) | mistake(Mistake) | damaged_list
+
+// `loose_words` are words outside the conditions that could change what the clause covers, and that
+// its readings take no account of.
+pub data Clause { text: Text, finding: Finding, loose_words: List<Text> = [] }
+
+const logical_words: List<Text> = [
+  "and", "or", "unless", "but", "except", "not", "no", "nor", "neither", "never", "none", "nothing",
+  "cannot", "without", "void", "ineligible",
+]
+
+pub fn Clause.new(text: Str) -> Clause {
+  if list_text.has_list(text) {
+    around = list_text.words_around_list(text) else return unchecked(text, :damaged_list)
+    return Clause { text, finding: :list, loose_words: logical_words_in(around) }
+  }
+
+  parsed = sentence.parse(text) catch mistake { return unchecked(text, :mistake(mistake)) }
+  written = parsed else return Clause { text, finding: :no_conditions }
+  found =
+    analyze(written) else return unchecked(text, :too_many_conditions(written.conditions.size))
+  loose_words = logical_words_in("{written.opening} {written.ending}")
+  Clause { text, finding: :checked(found), loose_words }
+}
+
+fn unchecked(text: Str, take obstacle: Obstacle) -> Clause {
+  Clause { text, finding: :unchecked(obstacle) }
+}
+
+fn logical_words_in(text: Str) -> List<Text> {
+  lowered = unicode.lower(text).replace("’", "'")
+  var found = Set<Text>()
+  for quoted in unicode.split_where(lowered, char => not unicode.is_letter(char) and char != '\'') {
+    word = quoted.trim_chars("'")
+    if logical_words.has(word) or word.ends_with("n't") or word.starts_with("exclu") {
+      found.add(word)
+    }
+  }
+
+  found.keys()
+}
+
+pub fn Clause.reading_count(self) -> Size {
+  if @finding is :checked(found) { found.readings.size } else { 0 }
+}
+
+pub fn Clause.needs_attention(self) -> Bool {
+  @finding is :unchecked(_) or @reading_count() > 1 or not @loose_words.is_empty()
+}
