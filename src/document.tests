@@ -1,0 +1,36 @@
+const list = "- all of these:\n  - [x]"
+
+expect Document("").adding("[a]").text == "[a]\n"
+
+test "an added clause is a new paragraph" {
+  expect Document(each("[a]", "[a]\n", "[a]\n\n")).adding("[b]").text == "[a]\n\n[b]\n"
+}
+
+test "replacing a clause leaves the rest as it was" {
+  expect Document("\u{feff}Title \n\n\nA [a].  B [b].\tC [c].").replacing(2, "X [x].").text
+    == "\u{feff}Title \n\n\nA [a].  X [x].\tC [c]."
+}
+
+test "a list gets a paragraph of its own" {
+  changed = Document(each("A [a]. B [b].\nC [c].", "A [a].\n\nB [b].\n\nC [c].")).replacing(1, list)
+  expect changed.text == "A [a].\n\n{list}\n\nC [c]."
+  expect changed.clauses[1].finding is :list
+}
+
+test "new lines end as the file's do" {
+  changed = Document("[a]\r\n\r\n[b]\r\n").replacing(0, list)
+  expect changed.text == "- all of these:\r\n  - [x]\r\n\r\n[b]\r\n"
+  expect changed.clauses[0].text == list
+}
+
+test "removing a clause keeps the paragraphs apart" {
+  (index, expected) = each(
+    (0, "[b].\n\n[c]. [d].\n"),
+    (1, "[a].\n\n[c]. [d].\n"),
+    (2, "[a]. [b].\n\n[d].\n"),
+    (3, "[a]. [b].\n\n[c].\n"),
+  )
+  expect Document("[a]. [b].\n\n[c]. [d].\n").removing(index).text == expected
+}
+
+expect Document("[a]\n").removing(0).text == ""
