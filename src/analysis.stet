@@ -1,7 +1,7 @@
 // Works out a sentence's readings.
 import unicode
-import ./grouping { Grouping, Term, all_groupings, max_conditions, spells }
-import ./readings { agree, all_differ, distinct_readings }
+import ./grouping { Connective, Grouping, Term, all_groupings, is_covered, max_conditions, spells }
+import ./readings { Example, agree, all_differ, distinct_readings, separating_example }
 import ./sentence { Sentence }
 
 pub type Analysis {
@@ -55,6 +55,21 @@ fn identify(keys: [Text]) -> List<Term> {
   })
 }
 
+// Any two readings have a case that one of them covers and the other excludes.
+pub fn Analysis.example(self, a: Size, b: Size) -> Example {
+  require a < @readings.size, b < @readings.size, a != b
+
+  claim [(a, b), (b, a)].has((result.covered_by, result.excluded_by))
+    and is_covered(@readings[result.covered_by], result.case)
+    and not is_covered(@readings[result.excluded_by], result.case)
+
+  found = separating_example(@readings, a, b)
+
+  // So the panic below can't happen.
+  prove found is not none
+  found else panic("no two readings agree")
+}
+
 // Writes a reading with parentheses, as in "([flood] or [storm]) and [occupied]".
 pub fn Analysis.parenthesized(self, reading: Grouping) -> Text {
   match reading {
@@ -65,7 +80,7 @@ pub fn Analysis.parenthesized(self, reading: Grouping) -> Text {
 }
 
 // A run of ands, or of ors, means the same however it's grouped.
-fn Analysis.operand(self, side: Grouping, outer: grouping.Connective) -> Text {
+fn Analysis.operand(self, side: Grouping, outer: Connective) -> Text {
   needs_parentheses = side is :join(_, inner, _) and (inner != outer or inner is :unless)
   if needs_parentheses { "({@parenthesized(side)})" } else { @parenthesized(side) }
 }

@@ -1,0 +1,137 @@
+// Draws what was found in a clause: its verdict, its readings and a case where they differ.
+import extra/term_ui as ui
+import extra/tui { Run, Style }
+import ./analysis { Analysis }
+import ./clause { Clause, Obstacle }
+import ./grouping { holds, max_conditions }
+import ./readings { Example }
+
+pub const good = Style { color: :green }
+pub const doubtful = Style { color: :yellow }
+pub const bad = Style { color: :red }
+pub const muted = Style { dim: true }
+const structure = Style { color: :cyan, bold: true }
+
+pub fn verdict(shown: Clause) -> Run {
+  (text, style): (Text, Style) = match shown.finding {
+    :no_conditions => ("no brackets", muted)
+    :list => ("list", good)
+    :checked(found) if found.readings.size == 1 => ("1 reading", good)
+    :checked(found) => ("{found.readings.size} readings", doubtful)
+    :unchecked(_) => ("unchecked", bad)
+  }
+
+  if shown.loose_words.is_empty() {
+    Run { text, style }
+  } else {
+    Run { text: "{text}?", style: doubtful }
+  }
+}
+
+pub fn details(shown: Clause, screen_rows: Size) {
+  ui.panel(verdict(shown).text, height: :fill, padding: (1, 0), () => {
+    ui.scroll_list("details", max(shown.reading_count(), 1), index => {
+      if index == 0 { remarks(shown) }
+      if shown.finding is :checked(found) { numbered_reading(found, index) }
+    })
+
+    if ui.has_changed("shown", shown.text) { ui.scroll_to("details", 0) }
+  })
+
+  if shown.finding is :checked(found) and found.readings.size > 1 {
+    example_panel(found, found.example(0, 1), screen_rows)
+  }
+}
+
+fn remarks(shown: Clause) {
+  caution(shown)
+  match shown.finding {
+    :no_conditions => ui.text("Put each condition in [square brackets] to check it.", style: muted)
+    :unchecked(obstacle) => ui.text(explanation(obstacle), style: bad)
+    :list => {}
+    :checked(found) => if found.readings.size == 1 and found.terms.size > 2 {
+      ui.text("Every grouping covers the same cases.", style: muted)
+    }
+  }
+
+  if shown.finding is not :checked(_) { indented_text(shown.text) }
+}
+
+pub fn caution(shown: Clause) {
+  if shown.loose_words.is_empty() { return }
+
+  words = shown.loose_words.map(word => "“{word}”").join(", ")
+  ui.text(
+    "Outside the conditions, and so unchecked: {words}. That may change or reverse what is covered.",
+    style: doubtful,
+  )
+}
+
+fn explanation(obstacle: Obstacle) -> Text {
+  match obstacle {
+    :too_many_conditions(count) =>
+      "It has {count} conditions, and at most {max_conditions} can be checked. Try splitting it."
+    :mistake(mistake) => mistake.advice()
+    :damaged_list =>
+      "A list needs one heading or [condition] on each line, indented below its heading."
+  }
+}
+
+// A list's item wraps within its own indentation, which carries its meaning.
+pub fn indented_text(text: Str) {
+  for line in text.lines() {
+    content = line.trim_start().trim_prefix("- ")
+    margin = line[..line.size - content.size]
+    ui.row(() => {
+      ui.label(margin, width: :fixed(margin.size))
+      ui.text(content, width: :fill)
+    })
+  }
+}
+
+pub fn numbered_reading(found: Analysis, index: Size) {
+  digits = "{found.readings.size}".size
+  ui.row(width: :fill, gap: 1, () => {
+    ui.label("{index + 1}.", align: :right, width: :fixed(digits + 1))
+    ui.styled_text(highlighted(found.parenthesized(found.readings[index])), width: :fill)
+  })
+}
+
+// Makes the connecting words and parentheses stand out from the conditions.
+fn highlighted(reading: Str) -> List<Run> {
+  var runs = List<Run>()
+  for piece in reading.split(']') {
+    (outside, inside) = piece.cut('[')
+    runs.push(Run { text: outside, style: structure })
+    if inside is some(wording) { runs.push(Run { text: "[{wording}]" }) }
+  }
+
+  runs
+}
+
+pub fn example_panel(found: Analysis, example: Example, screen_rows: Size) {
+  ui.panel("A case where it matters", height: :fit, padding: (1, 0), () => {
+    ui.scroll("example", height: :at_most(screen_rows * 2 / 5), () => {
+      captioned("True:", Style { bold: true }, () => conditions(found, example, true))
+      captioned("False:", Style { bold: true }, () => conditions(found, example, false))
+      captioned("Covered by", good, () => numbered_reading(found, example.covered_by))
+      captioned("Excluded by", bad, () => numbered_reading(found, example.excluded_by))
+    })
+  })
+}
+
+fn captioned(caption: Str, style: Style, content: fn()) {
+  ui.row(() => {
+    ui.label(caption, style: style, width: :fixed(12))
+    content()
+  })
+}
+
+fn conditions(found: Analysis, example: Example, truth: Bool) {
+  wordings = found.terms
+    .filter(
+      term => term.position == term.condition and holds(example.case, term.condition) == truth
+    )
+    .map(term => "[{found.sentence.conditions[term.position]}]")
+  ui.text(if wordings.is_empty() { "nothing" } else { wordings.join(", ") }, width: :fill)
+}
