@@ -1,12 +1,17 @@
 // What the screen shows, and what each key does.
 import extra/term_ui as ui
 import ./app { App }
+import ./choice { Choice }
 import ./clause { Clause }
 import ./findings_view
 import ./sentence { on_one_line }
 
 pub fn show(edit app: App) {
-  ui.with_size((_, rows) => browser(edit app, rows))
+  ui.with_size((_, rows) => match app.mode {
+    :browsing => ui.component("browser", () => browser(edit app, rows))
+    :choosing(_) => ui.component("chooser", () => chooser(edit app, rows))
+  })
+
   ui.key_help()
 }
 
@@ -21,11 +26,16 @@ fn browser(edit app: App, rows: Size) {
 
   if app.selected_clause() is some(selected) {
     findings_view.details(selected, rows)
+    if selected.finding is :checked(_) and ui.is_pressed(:enter, help: "choose") {
+      app.start_choosing()
+    }
+
     if ui.is_pressed(:char('n'), help: "next problem") { app.select_next_problem() }
   } else {
     ui.spacer()
   }
 
+  if app.can_undo() and ui.is_pressed(:char('u'), help: "undo") { app.undo() }
   if ui.is_pressed(:char('q'), help: "quit") { ui.quit() }
 }
 
@@ -41,4 +51,33 @@ fn clause_row(listed: Clause) {
     ui.styled_text([findings_view.verdict(listed)], wraps: false, width: :fixed(14))
     ui.label(on_one_line(listed.text), width: :fill)
   })
+}
+
+fn chooser(edit app: App, rows: Size) {
+  if app.selected_clause() is some(selected) { findings_view.caution(selected) }
+  if edit app.mode is :choosing(current) { comparison(edit current, rows) }
+  if ui.is_pressed(:enter, help: "rewrite as this list") { app.rewrite() }
+  if ui.is_pressed(:escape, help: "back") { app.mode = :browsing }
+}
+
+fn comparison(edit current: Choice, rows: Size) {
+  found = current.found
+  ui.row(height: :fill, () => {
+    ui.panel("Which do you mean? ↑↓", width: :fill, padding: (1, 0), () => {
+      current.select(ui.list("readings", found.readings.size, current.reading, index => {
+        findings_view.numbered_reading(found, index)
+      }))
+    })
+
+    title = "Reading {current.reading + 1} of {found.readings.size}, as a list"
+    ui.panel(title, width: :fill, padding: (1, 0), () => {
+      ui.scroll("preview", () => findings_view.indented_text(current.rewritten()))
+    })
+  })
+
+  if current.example() is some(example) { findings_view.example_panel(found, example, rows) }
+  if found.readings.size > 2 {
+    if ui.is_pressed(:left) { current.move_rival(:previous) }
+    if ui.is_pressed(:right, help: "compare with another") { current.move_rival(:next) }
+  }
 }

@@ -2,6 +2,9 @@
 import extra/tui
 
 const down = "\x1b[B"
+const right = "\x1b[C"
+const left = "\x1b[D"
+const escape = "\x1b"
 const flood = "We cover [flood] or [storm] and [the home is occupied]."
 
 fn render(edit session: ui.Session, edit app: App) -> tui.Frame {
@@ -62,4 +65,34 @@ test "the arrows move through the clauses, and n goes round those that need atte
   expect after(text, [down]).0.selected == 2
   expect after(text, ["n"]).0.selected == 3
   expect after(text, ["nn"]).0.selected == 1
+}
+
+test "choosing a reading rewrites the clause, and u brings it back" {
+  (app, screen) = after(flood, ["\r", down, "\r"])
+  expect app.document.text == """
+    We cover:
+    - all of these:
+        - at least one of these:
+            - [flood]
+            - [storm]
+        - [the home is occupied]
+    """
+  expect screen.contains("0 ambiguous") and screen.contains("list We cover:")
+  expect after(flood, ["\r", down, "\r", "u"]).0.document.text == flood
+}
+
+test "Esc leaves the clause as it was" {
+  (app, _) = after(flood, ["\r", down, escape])
+  expect app.document.text == flood and app.mode is :browsing
+}
+
+test "an unchecked clause can't be rewritten" {
+  text = each("[a]" + " or [b]".repeat(8), "[a] and not [b]")
+  expect after(text, ["\r", "\r"]).0.document.text == text
+}
+
+test "Left and Right go round the other readings" {
+  (keys, rival) = each(("", 2), (right, 3), (left, 4), (right.repeat(3), 2))
+  screen = screen_after("[a] or [b] and [c] or [d]", ["\r", keys])
+  expect screen.contains("by 1. ") and screen.contains("by {rival}. ")
 }

@@ -1,0 +1,39 @@
+// The reading that the user is considering, and the rival that it's compared with.
+import ./analysis { Analysis }
+import ./list_text
+import ./readings { Example }
+
+pub type Choice {
+  pub readonly found: Frozen<Analysis>,
+  pub readonly reading: Size,
+  pub readonly rival: Size,
+}
+
+pub fn Choice.new(take found: Analysis) -> Choice {
+  rival = if found.readings.size > 1 { 1 } else { 0 }
+  Choice { found: Frozen.of(found), reading: 0, rival }
+}
+
+// Moving onto the rival swaps the two, so a reading is never compared with itself.
+pub fn Choice.select(edit self, reading: Size) {
+  require reading < @found.readings.size
+
+  if reading == @rival { @rival = @reading }
+  @reading = reading
+}
+
+pub type Direction = previous | next
+
+pub fn Choice.move_rival(edit self, direction: Direction) {
+  count = @found.readings.size
+  step = if direction is :next { 1 } else { count - 1 }
+  @rival = (@rival + step) % count
+  if @rival == @reading { @rival = (@rival + step) % count }
+}
+
+// This is none if the sentence has only one reading.
+pub fn Choice.example(self) -> Example? {
+  if @found.readings.size > 1 { @found.example(@reading, @rival) } else { none }
+}
+
+pub fn Choice.rewritten(self) -> Text { list_text.rewrite(@found, @found.readings[@reading]) }
