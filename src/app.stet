@@ -1,9 +1,22 @@
 // The state of the editor, and what the user can do to it. It knows nothing of the screen.
+import unicode
 import ./choice { Choice }
 import ./clause { Clause }
 import ./document { Document }
 
-pub type Mode = browsing | choosing(Choice)
+pub type Mode = browsing | choosing(Choice) | writing(Draft)
+
+// Wording that's being typed. `checked` is its analysis, as of the last call of `check`.
+pub type Draft { pub text: Text, pub readonly is_new: Bool, checked: Frozen<Document> }
+
+pub fn Draft.check(edit self) {
+  if @text != @checked.text { @checked = Frozen.of(Document(@text, @checked.clauses)) }
+}
+
+// A draft may have several sentences, and there's room to show one.
+pub fn Draft.clause_to_show(self) -> Frozen<Clause>? {
+  @checked.clauses.last_where(clause => clause.needs_attention()) else @checked.clauses.last()
+}
 
 data Version { document: Frozen<Document>, selected: Size }
 
@@ -41,6 +54,45 @@ pub fn App.start_choosing(edit self) {
 pub fn App.rewrite(edit self) {
   :choosing(chosen) = @mode else return
   @change_to(@document.replacing(@selected, chosen.rewritten()))
+}
+
+pub fn App.start_adding(edit self) {
+  @mode = :writing(Draft { text: "", is_new: true, checked: Frozen.of(Document("")) })
+}
+
+pub fn App.start_editing(edit self) {
+  original = @selected_clause() else return
+  checked = Frozen.of(Document(original.text, [original]))
+  @mode = :writing(Draft { text: original.text, is_new: false, checked })
+}
+
+// The wording in the draft, unless it's blank or is just what the document has already.
+pub fn App.new_wording(self) -> Text? {
+  :writing(draft) = @mode else return none
+  if unicode.trim(draft.text).is_empty() { return none }
+  if not draft.is_new and @selected_clause()?.text == draft.text { return none }
+  draft.text.trim_end()
+}
+
+pub fn App.finish_writing(edit self) {
+  if @new_wording() is some(wording) {
+    if @mode is :writing(draft) and draft.is_new {
+      first_added = @document.clauses.size
+      @change_to(@document.adding(wording))
+      @selected = first_added
+    } else {
+      @change_to(@document.replacing(@selected, wording))
+    }
+  }
+
+  @mode = :browsing
+}
+
+pub fn App.delete(edit self) {
+  if @selected >= @document.clauses.size { return }
+
+  @change_to(@document.removing(@selected))
+  if @selected > 0 and @selected == @document.clauses.size { @selected -= 1 }
 }
 
 pub fn App.can_undo(self) -> Bool { not @history.is_empty() }

@@ -6,10 +6,17 @@ import ./clause { Clause }
 import ./findings_view
 import ./sentence { on_one_line }
 
+const instructions = """
+  Put each condition in square brackets, and join them with “and”, “or” or “unless”:
+
+  We cover [flood] or [storm] and [the home is occupied].
+  """
+
 pub fn show(edit app: App) {
   ui.with_size((_, rows) => match app.mode {
     :browsing => ui.component("browser", () => browser(edit app, rows))
     :choosing(_) => ui.component("chooser", () => chooser(edit app, rows))
+    :writing(_) => ui.component("writer", () => writer(edit app, rows))
   })
 
   ui.key_help()
@@ -31,10 +38,13 @@ fn browser(edit app: App, rows: Size) {
     }
 
     if ui.is_pressed(:char('n'), help: "next problem") { app.select_next_problem() }
+    if ui.is_pressed(:char('e'), help: "edit") { app.start_editing() }
+    if ui.is_pressed(:char('d'), help: "delete") { app.delete() }
   } else {
-    ui.spacer()
+    instructions_panel("Press a to add a clause")
   }
 
+  if ui.is_pressed(:char('a'), help: "add") { app.start_adding() }
   if app.can_undo() and ui.is_pressed(:char('u'), help: "undo") { app.undo() }
   if ui.is_pressed(:char('q'), help: "quit") { ui.quit() }
 }
@@ -80,4 +90,32 @@ fn comparison(edit current: Choice, rows: Size) {
     if ui.is_pressed(:left) { current.move_rival(:previous) }
     if ui.is_pressed(:right, help: "compare with another") { current.move_rival(:next) }
   }
+}
+
+fn writer(edit app: App, rows: Size) {
+  :writing(draft) = edit app.mode else return
+  var is_finished = false
+  title = if draft.is_new { "New clause" } else { "Edit clause" }
+  ui.panel(
+    "{title} (Enter to finish, Ctrl-J for a new line)",
+    height: :fit,
+    padding: (1, 0),
+    () => {
+      is_finished = ui.text_input("wording", edit draft.text, max_rows: max(rows / 3, 2))
+    },
+  )
+
+  draft.check()
+  if draft.clause_to_show() is some(typed) {
+    findings_view.details(typed, rows)
+  } else {
+    instructions_panel("How to write it")
+  }
+
+  if is_finished { app.finish_writing() }
+  if ui.is_pressed(:escape, help: "discard") { app.mode = :browsing }
+}
+
+fn instructions_panel(title: Str) {
+  ui.panel(title, height: :fill, padding: (1, 0), () => ui.text(instructions))
 }

@@ -96,3 +96,55 @@ test "Left and Right go round the other readings" {
   screen = screen_after("[a] or [b] and [c] or [d]", ["\r", keys])
   expect screen.contains("by 1. ") and screen.contains("by {rival}. ")
 }
+
+test "readings appear while a clause is typed, and Enter adds it" {
+  (typing, screen) = after("Title\n", ["a{flood}"])
+  expect screen.contains("2 readings") and screen.contains("True: [flood]")
+  expect typing.document.text == "Title\n"
+
+  (app, _) = after("Title\n", ["a{flood}\r"])
+  expect app.document.text == "Title\n\n{flood}\n" and app.selected == 1
+}
+
+test "e edits a clause, and Esc discards the edit" {
+  expect after("[a] or [b]\n", ["e and [c]\r"]).0.document.text == "[a] or [b] and [c]\n"
+  expect after("[a] or [b]\n", ["e and [c]", escape]).0.document.text == "[a] or [b]\n"
+}
+
+test "a list can be edited, and keeps its lines" {
+  list = "- all of these:\n    - [a]"
+  (app, screen) = after(list, ["e\n    - not [b]\r"])
+  expect app.document.text == "{list}\n    - not [b]" and screen.contains("0 unchecked")
+}
+
+test "a blank or unchanged draft changes nothing" {
+  (app, _) = after(flood, [each("a  \r", "e\r", "e\x15\r")])
+  expect app.mode is :browsing and not app.can_undo()
+}
+
+test "d deletes a clause" {
+  expect after("[a]\n\n[b]\n", [down, "d"]).0.document.text == "[a]\n"
+  expect screen_after("[a]\n\n[b]\n", [down, "ddd"]).contains("Press a to add a clause")
+}
+
+type Step = press(u8) | paste(Text) | paste_clause | resize(u8, u8)
+type Steps = List<Step> where it.size <= 60
+
+test "whatever is done, on any size of screen, undo restores the text" (steps: Steps) {
+  original = "Title\r\n\r\n{flood} Or [a] unless [b] or [c] and [a].\r\n\r\n[oops"
+  var app = App.new(original), session = ui.Session.new((80, 24))
+  for step in steps {
+    _ = render(edit session, edit app)
+    events = session.active_events()
+    match step {
+      :press(number) => session.send_event(events[number % events.size])
+      :paste(text) => session.send_event(:paste(text))
+      :paste_clause => session.send_event(:paste(flood))
+      :resize(columns, rows) => session.resize((columns, rows))
+    }
+  }
+
+  _ = render(edit session, edit app)
+  while app.can_undo() { app.undo() }
+  expect app.document.text == original
+}
