@@ -27,10 +27,9 @@ pub type App {
   history: List<Version> = [],
 }
 
-pub fn App.new(text: Str) -> App {
-  opened = Document(text)
+pub fn App.new(opened: Frozen<Document>) -> App {
   selected = opened.clauses.find_where(clause => clause.needs_attention()) else 0
-  App { document: Frozen.of(opened), selected }
+  App { document: opened, selected }
 }
 
 pub fn App.selected_clause(self) -> Frozen<Clause>? { @document.clauses.get(@selected) }

@@ -3,7 +3,7 @@ import sockets { FakeSignals }
 import system { FakeDisk, FakeEnv, FakeLog, FakeStdin, FakeStdout }
 import unix { FakeTerminal }
 
-with Env = FakeEnv.new(),
+with Env = FakeEnv { vars: Map(), arguments: ["policy.txt"] },
   Fs, Disk = FakeDisk.new(),
   Log = FakeLog.new(),
   Signals = FakeSignals.new(),
@@ -35,4 +35,45 @@ test "the terminal is put back after SIGTERM" {
 test "it says so if there's no terminal" {
   Terminal.attached = false
   expect main() == 1 and Log.lines.any(line => line.contains("can't use the terminal"))
+}
+
+test "a change is saved, and the rest of the file is kept byte for byte" {
+  run_as_written()
+  io.save("policy.txt", "\u{feff}Title \r\n\r\n[a] or [b]\r\n")
+  Stdin.after(1s, "\x1b[B\r\rq")
+  expect main() == 0
+  expect io.read("policy.txt")
+    == "\u{feff}Title \r\n\r\n- at least one of these:\r\n    - [a]\r\n    - [b]\r\n".bytes
+}
+
+test "no file is made until there's a change" {
+  run_as_written()
+  Stdin.after(1s, "q")
+  expect main() == 0 and not io.exists("policy.txt")
+}
+
+test "a file that isn't UTF-8 is refused" {
+  io.save("policy.txt", [0xff])
+  expect main() == 1 and io.read("policy.txt") == [0xff]
+}
+
+test "wording that can't be saved is reported, and printed at the end" {
+  run_as_written()
+  Fs.free_bytes = 0
+  Stdin.after(1s, "a[flood]\r")
+  Stdin.after(2s, "q")
+  expect main() == 1 and Stdout.out.contains("Not saved") and Stdout.out.ends_with("[flood]\n")
+}
+
+test "with no file, the wording is printed at the end" {
+  run_as_written()
+  Env.arguments = []
+  Stdin.after(1s, "a[flood]\rq")
+  expect main() == 0 and Stdout.out.ends_with("[flood]\n")
+}
+
+test "a draft is printed after Ctrl-C" {
+  run_as_written()
+  Stdin.after(1s, "a[flood] or\x03")
+  expect main() == 130 and Stdout.out.ends_with("Unfinished draft: [flood] or\n")
 }

@@ -1,5 +1,6 @@
 // A Session runs the view with no terminal.
 import extra/tui
+import ./document { Document }
 
 const down = "\x1b[B"
 const right = "\x1b[C"
@@ -13,7 +14,7 @@ fn render(edit session: ui.Session, edit app: App) -> tui.Frame {
 
 // Returns the editor and its screen, with no borders or padding, after each group of keys is typed.
 fn after(text: Str, groups: [Str]) -> (App, Text) {
-  var app = App.new(text), session = ui.Session.new((80, 24))
+  var app = App(Frozen.of(Document(text))), session = ui.Session.new((80, 24))
   for keys in groups {
     _ = render(edit session, edit app)
     session.send_keys(keys)
@@ -132,7 +133,7 @@ type Steps = List<Step> where it.size <= 60
 
 test "whatever is done, on any size of screen, undo restores the text" (steps: Steps) {
   original = "Title\r\n\r\n{flood} Or [a] unless [b] or [c] and [a].\r\n\r\n[oops"
-  var app = App.new(original), session = ui.Session.new((80, 24))
+  var app = App(Frozen.of(Document(original))), session = ui.Session.new((80, 24))
   for step in steps {
     _ = render(edit session, edit app)
     events = session.active_events()

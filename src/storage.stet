@@ -1,0 +1,53 @@
+// Keeps a document's file up to date.
+import file_changes { Snapshot }
+import io
+import ./document { Document }
+
+// `saved` is what the file is known to hold, and is none if there's no file yet.
+pub type Storage {
+  pub readonly path: Path,
+  saved: Frozen<Document>?,
+  pub readonly latest: Frozen<Document>,
+  pub readonly failure: io.Error? = none,
+}
+
+pub fn Storage.open(path: Path) -> Storage {
+  text = io.read_text(path) catch io.Error { reason: :missing, .. } {
+    return Storage { path, saved: none, latest: Frozen.of(Document("")) }
+  }
+
+  opened = Frozen.of(Document(text))
+  Storage { path, saved: opened, latest: opened }
+}
+
+// Saves the document, if it has changed since the last call. Sets `failure` if it can't.
+pub fn Storage.update(edit self, current: Frozen<Document>) {
+  if current.text == @latest.text { return }
+
+  @latest = current
+  @save()
+}
+
+pub fn Storage.retry(edit self) {
+  if @failure is not none { @save() }
+}
+
+// What someone else has written to the file meanwhile isn't overwritten.
+fn Storage.save(edit self) {
+  expected = Snapshot { bytes: @saved.map(held => copy held.text.bytes) }
+  expected.replace_if_unchanged(@path, @latest.text) catch failure {
+    @failure = failure
+
+    // A save can fail after replacing the file, and the next mustn't take that for another's
+    // change.
+    if file_holds(@path, @latest.text) { @saved = @latest }
+    return
+  }
+
+  @saved = @latest
+  @failure = none
+}
+
+fn file_holds(path: Path, text: Str) -> Bool {
+  (io.read(path) == text.bytes) catch _ { false }
+}

@@ -1,0 +1,39 @@
+import sim
+import system { FakeDisk, FakeLog }
+import tasks
+
+with Fs, Disk, FileInfo, FileControl = FakeDisk.new(), Log = FakeLog.new()
+
+fn updated(take file: Storage, text: Str) -> Storage {
+  file.update(Frozen.of(Document(text)))
+  file
+}
+
+test "a save that failed is tried again" {
+  Fs.free_bytes = 0
+  var file = updated(Storage.open("policy.txt"), "[a]")
+  expect file.failure?.reason == :full
+
+  Fs.free_bytes = 1 << 20
+  file.retry()
+  expect file.failure is none and io.read_text("policy.txt") == "[a]"
+}
+
+test "of two editors that save at once, one succeeds and the other is told" {
+  io.save("policy.txt", "[old]")
+  opened = Storage.open("policy.txt")
+  files = tasks.map(["[a]", "[b]"], 2, text => updated(opened, text))
+  winners = files.filter(file => file.failure is none).map(file => file.latest.text)
+  expect winners == [io.read_text("policy.txt")]
+  expect files.any(file => file.failure?.reason == :changed)
+}
+
+test "on a failing disk, a save is whole or is reported, and survives a power cut if it isn't" {
+  io.save("policy.txt", "[old]")
+  opened = Storage.open("policy.txt")
+  file = simulate(() => updated(opened, "[new]"))
+  Disk.restart(Sim.below(9))
+
+  text = io.read_text("policy.txt")
+  expect text == "[new]" or (text == "[old]" and file.failure is not none)
+}
