@@ -13,9 +13,9 @@ const instructions = """
   """
 
 pub fn show(edit app: App) {
-  ui.with_size((_, rows) => match app.mode {
+  ui.with_size((columns, rows) => match app.mode {
     :browsing => ui.component("browser", () => browser(edit app, rows))
-    :choosing(_) => ui.component("chooser", () => chooser(edit app, rows))
+    :choosing(_) => ui.component("chooser", () => chooser(edit app, columns, rows))
     :writing(_) => ui.component("writer", () => writer(edit app, rows))
   })
 
@@ -63,14 +63,14 @@ fn clause_row(listed: Clause) {
   })
 }
 
-fn chooser(edit app: App, rows: Size) {
+fn chooser(edit app: App, columns: Size, rows: Size) {
   if app.selected_clause() is some(selected) { findings_view.caution(selected) }
-  if edit app.mode is :choosing(current) { comparison(edit current, rows) }
+  if edit app.mode is :choosing(current) { comparison(edit current, columns, rows) }
   if ui.is_pressed(:enter, help: "rewrite as this list") { app.rewrite() }
   if ui.is_pressed(:escape, help: "back") { app.mode = :browsing }
 }
 
-fn comparison(edit current: Choice, rows: Size) {
+fn comparison(edit current: Choice, columns: Size, rows: Size) {
   found = current.found
   ui.row(height: :fill, () => {
     ui.panel("Which do you mean? ↑↓", width: :fill, padding: (1, 0), () => {
@@ -80,8 +80,9 @@ fn comparison(edit current: Choice, rows: Size) {
     })
 
     title = "Reading {current.reading + 1} of {found.readings.size}, as a list"
-    ui.panel(title, width: :fill, padding: (1, 0), () => {
-      ui.scroll("preview", () => findings_view.indented_text(current.rewritten()))
+    preview = current.rewritten()
+    ui.panel(title, width: :fixed(preview_width(preview, columns)), padding: (1, 0), () => {
+      ui.scroll("preview", () => findings_view.indented_text(preview))
     })
   })
 
@@ -90,6 +91,12 @@ fn comparison(edit current: Choice, rows: Size) {
     if ui.is_pressed(:left) { current.move_rival(:previous) }
     if ui.is_pressed(:right, help: "compare with another") { current.move_rival(:next) }
   }
+}
+
+// A deeply indented list gets more than half of the screen, to leave room for its words.
+fn preview_width(preview: Str, columns: Size) -> Size {
+  deepest = preview.lines().map(line => line.bytes.skip(0, " ")).max() else 0
+  (deepest + 24).clamp(columns / 2, columns * 2 / 3)
 }
 
 fn writer(edit app: App, rows: Size) {

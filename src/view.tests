@@ -82,6 +82,11 @@ test "choosing a reading rewrites the clause, and u brings it back" {
   expect after(flood, ["\r", down, "\r", "u"]).0.document.text == flood
 }
 
+test "the deepest list has room for its words" {
+  text = "[a] or [b] and [c] or [d] and [e] or [f] and [subsidence] or [h]"
+  expect screen_after(text, ["\r", "\t", down.repeat(9)]).contains("- [subsidence]")
+}
+
 test "Esc leaves the clause as it was" {
   (app, _) = after(flood, ["\r", down, escape])
   expect app.document.text == flood and app.mode is :browsing
