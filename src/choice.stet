@@ -8,13 +8,17 @@ pub type Choice {
   pub readonly reading: Size,
   pub readonly rival: Size,
 }
+  // A reading is compared with another one, if there's any other.
+  claim if @found.readings.size > 1 {
+    @reading < @found.readings.size and @rival < @found.readings.size and @reading != @rival
+  }
 
 pub fn Choice.new(take found: Analysis) -> Choice {
   rival = if found.readings.size > 1 { 1 } else { 0 }
   Choice { found: Frozen.of(found), reading: 0, rival }
 }
 
-// Moving onto the rival swaps the two, so a reading is never compared with itself.
+// Moving onto the rival swaps the two.
 pub fn Choice.select(edit self, reading: Size) {
   require reading < @found.readings.size
 

@@ -20,6 +20,11 @@ pub type Case = u8
 
 pub fn holds(case: Case, condition: Position) -> Bool { ((case >> condition) & 1) == 1 }
 
+// Any one condition can be changed without the others, so every combination of them is a Case.
+pub proof fn conditions_are_independent(case: Case, changed: Position, other: Position) {
+  claim holds(case ^ (u8(1) << changed), other) == (holds(case, other) != (other == changed))
+}
+
 pub type Grouping = term(Term) | join(Grouping, Connective, Grouping)
 
 pub spec fn is_covered(grouping: Grouping, case: Case) -> Bool {
