@@ -1,7 +1,7 @@
-// Types into the built program, PROGRAM, on a terminal of its own, and checks what it draws.
-//
-// Keep this to starting, a key or two and quitting. Test whole screens with a ui.Session.
+// Types into the built program, PROGRAM, on a terminal of its own, and checks what it draws and
+// saves. The file has the longest sentence that's checked, and one that's far longer.
 import exec
+import io
 import net
 import settings
 import tasks
@@ -15,7 +15,21 @@ fn wait_for(terminal: net.Conn, edit screen: tui.Pane, text: Str) {
   }
 }
 
+const flood = "We cover [flood] or [storm] and [the home is occupied]."
+const flood_list = """
+  We cover:
+  - all of these:
+      - at least one of these:
+          - [flood]
+          - [storm]
+      - [the home is occupied]
+  """
+
 fn main() {
+  longest = "[a] unless [b] unless [c] unless [d] unless [e] unless [f] unless [g] unless [h]"
+  original = "{longest}\n\n[a]" + " or [b]".repeat(9999) + "\n"
+  io.save("policy.txt", original)
+
   program = settings.program("PROGRAM") else panic("PROGRAM isn't set")
   options = exec.Start {
     input: :terminal,
@@ -25,14 +39,22 @@ fn main() {
     input_permit: exec.any_input(),
   }
 
-  // To pass arguments, write "{program} ARG" in place of `program`.
-  :started(child) = exec.start(program, options) else panic("it didn't start")
+  :started(child) = exec.start("{program} policy.txt", options) else panic("it didn't start")
   terminal = Exec.stream(child, :input) else panic("it has no terminal")
   var screen = tui.Pane.new(80, 24, 0)
-  wait_for(terminal, edit screen, "Clauses")
+  wait_for(terminal, edit screen, "429 readings")
+  terminal.add("n".bytes)
+  wait_for(terminal, edit screen, "It has 10000 conditions")
+  terminal.add("a{flood}".bytes)
+  wait_for(terminal, edit screen, "Excluded by 2. ([flood] or [storm]) and [the home is occupied]")
+
+  // Finish the clause, open its readings, move down to the second and choose it.
+  terminal.add("\r\r\x1b[B\r".bytes)
+  wait_for(terminal, edit screen, "╭ list")
   terminal.add("q".bytes)
 
   // Read to the end, since it can't end while the terminal's buffer is full.
   while tasks.limit_waits(10s, () => terminal.next()) is not none {}
   if not exec.wait_for_end(child) is :exited(0) { panic("it didn't end cleanly") }
+  if io.read_text("policy.txt") != "{original}\n{flood_list}\n" { panic("it saved the wrong text") }
 }
