@@ -14,3 +14,17 @@
 5. The rewritten list keeps every condition's wording.
 6. A clause with too many conditions, or one that can't be read, is marked as unchecked, and never as clear.
 7. Wording that I didn't change stays as it was, and a change isn't lost without my being told.
+
+## Other rules
+- Conditions that differ only in capitals or spacing are the same condition. Each mention keeps its own wording in a list, apart from spaces at its ends and line breaks, which become a space.
+- Between two conditions there's exactly one connecting word. Anything else, such as "and not", "and/or" or a parenthesis, leaves the clause unchecked, as do unmatched or empty brackets.
+- "Covered" means that the bracketed conditions are met, even after "We don't cover". Such a clause gets a warning and counts as partly checked, going by a fixed list of English words.
+- A blank line ends a clause. After a condition, so does a `.`, `?` or `!` before a space, or a `]` at the end of a line, unless what follows is in lower case, a comma, a semicolon or a connecting word.
+- Text with no brackets is kept and listed, but isn't checked.
+- An example has as few true conditions as it can.
+- A list gets a paragraph of its own. The words before the first condition go above it, and those after the last go below it. A lone full stop, and commas or semicolons next to the list, are dropped.
+- A list may be edited, and be any length. One whose lines or indentation no longer fit the form is unchecked.
+- A new clause goes at the end of the file. A blank draft changes nothing. Undo goes back to when the editor was started.
+- A file has to be UTF-8. If it has CR LF line endings, new lines get them too.
+- A file that someone else has changed isn't overwritten. A failed save is shown, and tried again at the next change and on leaving. If it still fails, the wording is printed and the exit code is 1.
+- A draft that's interrupted by Ctrl-C or a signal is printed, and not saved.
