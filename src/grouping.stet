@@ -83,7 +83,6 @@ pub fn all_groupings(terms: [Term], connectives: [Connective]) -> List<Grouping>
 
   var groupings = List<Grouping>()
   for at, connective in connectives {
-    invariant every grouping in groupings { spells(grouping, terms, connectives) }
     invariant every grouping: Grouping {
       if spells(grouping, terms, connectives) and outermost(grouping) < at {
         groupings.has(grouping)

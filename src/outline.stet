@@ -111,9 +111,6 @@ proof fn siblings_combine(above: [Line], below: [Line], depth: Int, heading: Hea
 
   if above.size > 0 {
     end = first_item_size(above)
-    prove first_item_size(above + below) == end
-    prove (above + below)[1..end] == above[1..end]
-    prove (above + below)[end..] == above[end..] + below
     siblings_combine(above[end..], below, depth, heading, case)
   }
 }

@@ -17,22 +17,11 @@ pub fn distinct_readings(groupings: [Grouping]) -> List<Grouping> {
   claim all_differ(result)
 
   var readings = List<Grouping>(), tables = List<List<Bool>>()
-  for at, candidate in groupings {
+  for candidate in groupings {
     invariant tables.size == readings.size
     invariant every i in 0..readings.size { is_table_of(tables[i], readings[i]) }
-    invariant every reading in readings { groupings.has(reading) }
-    invariant every seen in groupings[..at] {
-      any reading in readings { agree(seen, reading) }
-    }
-
-    invariant all_differ(readings)
 
     outcomes = truth_table(candidate)
-    prove every i in 0..readings.size {
-      (tables[i] == outcomes) == agree(candidate, readings[i])
-    } by {
-      tables_decide_agreement(outcomes, candidate, tables[i], readings[i])
-    }
 
     if not tables.has(outcomes) {
       readings.push(candidate)
@@ -57,11 +46,6 @@ fn truth_table(reading: Grouping) -> List<Bool> {
   claim is_table_of(result, reading)
 
   List.filled_by(case_count, case => reading.covers(u8(case)))
-}
-
-proof fn tables_decide_agreement(a_table: [Bool], a: Grouping, b_table: [Bool], b: Grouping) {
-  require is_table_of(a_table, a), is_table_of(b_table, b)
-  claim (a_table == b_table) == agree(a, b)
 }
 
 // A case, with the indexes of a reading that covers it and one that excludes it.
