@@ -20,7 +20,7 @@
 - Between two conditions there's exactly one connecting word. Anything else, such as "and not", "and/or" or a parenthesis, leaves the clause unchecked, as do unmatched or empty brackets.
 - "Covered" means that the bracketed conditions are met, even after "We don't cover". Such a clause gets a warning and counts as partly checked, going by a fixed list of English words.
 - A blank line ends a clause. After a condition, so does a `.`, `?` or `!` before a space, or a `]` at the end of a line, unless what follows is in lower case, a comma, a semicolon or a connecting word.
-- Text with no brackets is kept and listed, but isn't checked.
+- Text with no brackets is kept and listed, but isn't checked. A sentence with one condition isn't rewritten.
 - An example has as few true conditions as it can.
 - A list gets a paragraph of its own. The words before the first condition go above it, and those after the last go below it. A lone full stop, and commas or semicolons next to the list, are dropped.
 - A list may be edited, and be any length. One whose lines or indentation no longer fit the form is unchecked.

@@ -47,7 +47,10 @@ pub fn App.select_next_problem(edit self) {
 }
 
 pub fn App.start_choosing(edit self) {
-  if @selected_clause()?.finding is some(:checked(found)) { @mode = :choosing(Choice(found)) }
+  selected = @selected_clause() else return
+  if selected.can_be_rewritten() and selected.finding is :checked(found) {
+    @mode = :choosing(Choice(found))
+  }
 }
 
 pub fn App.rewrite(edit self) {

@@ -55,3 +55,8 @@ pub fn Clause.reading_count(self) -> Size {
 pub fn Clause.needs_attention(self) -> Bool {
   @finding is :unchecked(_) or @reading_count() > 1 or not @loose_words.is_empty()
 }
+
+// A lone condition has nothing to group.
+pub fn Clause.can_be_rewritten(self) -> Bool {
+  @finding is :checked(found) and found.terms.size > 1
+}

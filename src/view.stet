@@ -33,7 +33,7 @@ fn browser(edit app: App, rows: Size) {
 
   if app.selected_clause() is some(selected) {
     findings_view.details(selected, rows)
-    if selected.finding is :checked(_) and ui.is_pressed(:enter, help: "choose") {
+    if selected.can_be_rewritten() and ui.is_pressed(:enter, help: "choose") {
       app.start_choosing()
     }
 

@@ -92,8 +92,8 @@ test "Esc leaves the clause as it was" {
   expect app.document.text == flood and app.mode is :browsing
 }
 
-test "an unchecked clause can't be rewritten" {
-  text = each("[a]" + " or [b]".repeat(8), "[a] and not [b]")
+test "an unchecked clause or a lone condition can't be rewritten" {
+  text = each("[a]" + " or [b]".repeat(8), "[a] and not [b]", "We cover [a].")
   expect after(text, ["\r", "\r"]).0.document.text == text
 }
 
