@@ -1,10 +1,7 @@
 # Notes
 
 ## Open questions
-- **What does "unless" mean?** It's read as an exception: "A unless B" covers a case when A holds and B doesn't. A logic textbook would read it as "A or B", which would make an exclusion grant cover.
-- **How many conditions are too many?** More than 8 pairs of brackets in one sentence, counting repeats. Eight can already be grouped in 429 ways.
-- **Does a comma settle a grouping?** Here it doesn't, since that's just what people dispute. Commas and semicolons beside a connecting word rule out no reading.
-- **Can conditions depend on each other?** Conditions with different wording are taken to be independent, so an example may have both [under 18] and [over 65].
+None.
 
 ## Rules that must always hold
 1. No way of grouping my clause is missed, and none is made up.
@@ -16,6 +13,10 @@
 7. Wording that I didn't change stays as it was, and a change isn't lost without my being told.
 
 ## Other rules
+- "A unless B" means A and not B.
+- A sentence is checked if it has up to 8 conditions, counting repeats.
+- Commas and semicolons settle no grouping.
+- Differently worded conditions are independent, so an example may have both [under 18] and [over 65].
 - Conditions that differ only in capitals or spacing are the same condition. Each mention keeps its own wording in a list, apart from spaces at its ends and line breaks, which become a space.
 - Between two conditions there's exactly one connecting word. Anything else, such as "and not", "and/or" or a parenthesis, leaves the clause unchecked, as do unmatched or empty brackets.
 - "Covered" means that the bracketed conditions are met, even after "We don't cover". Such a clause gets a warning and counts as partly checked, going by a fixed list of English words.
