@@ -26,6 +26,10 @@ fn after(text: Str, groups: [Str]) -> (App, Text) {
 
 fn screen_after(text: Str, groups: [Str] = []) -> Text { after(text, groups).1 }
 
+fn verdicts(text: Str) -> List<Text> {
+  Document(text).clauses.map(listed => findings_view.verdict(listed).text)
+}
+
 test "the first ambiguous clause is shown with its readings, and a case that separates them" {
   screen = screen_after("Home policy\n\n{flood}")
   expect screen.contains("1 ambiguous, 0 unchecked") and screen.contains("2 readings {flood}")
@@ -96,6 +100,22 @@ test "an unchecked clause or a lone condition can't be rewritten" {
   text = each("[a]" + " or [b]".repeat(8), "[a] and not [b]", "We cover [a].")
   expect after(text, ["\r", "\r"]).0.document.text == text
 }
+
+test "a proviso on the next line leaves the whole sentence unchecked" {
+  text = "We cover [flood] or [storm]\n"
+    + each("PROVIDED THAT [the home is occupied].", "(unless [the home is empty]).")
+  expect verdicts(text) == ["unchecked"]
+  expect after(text, ["\r"]).0.mode is :browsing and not screen_after(text).contains("choose")
+}
+
+test "clauses need more than a line break between them, and the advice says so" {
+  text = "[fire] or [smoke]\n[theft] and [forced entry]"
+  expect verdicts(text) == ["unchecked"]
+  expect screen_after(text).contains("A full stop or a blank line")
+  expect verdicts(text.replace("\n", "\n\n")) == ["1 reading", "1 reading"]
+}
+
+expect verdicts("We cover [flood] or [storm]\nand [the home is occupied].") == ["2 readings"]
 
 test "Left and Right go round the other readings" {
   (keys, rival) = each(("", 2), (right, 3), (left, 4), (right.repeat(3), 2))
