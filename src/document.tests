@@ -34,3 +34,50 @@ test "removing a clause keeps the paragraphs apart" {
 }
 
 expect Document("[a]\n").removing(0).text == ""
+
+const phrases = [
+  "or [b]",
+  "and [c]",
+  "unless [it is empty]",
+  "[d]",
+  "PROVIDED THAT [e]",
+  "(unless [f])",
+  ", or",
+  "We pay",
+  "in full.",
+  "É",
+  "4.",
+  "b.",
+  "ii.",
+  "[",
+  "]",
+]
+
+data Phrase { choice: u8, starts_line: Bool }
+type Phrases = List<Phrase> where it.size <= 8
+
+// For each bracket in the text, whether it's in a clause that's ambiguous or unchecked.
+fn flagged_brackets(text: Str) -> List<Bool> {
+  Document(text).clauses.flat_map(listed => {
+    is_flagged = listed.reading_count() > 1 or listed.finding is :unchecked(_)
+    List.filled(listed.text.count("[") + listed.text.count("]"), is_flagged)
+  })
+}
+
+test "wrapping never makes an ambiguous or unchecked sentence look clear" (drawn: Phrases) {
+  var text = "We cover [a]"
+  for phrase in drawn {
+    text.add(if phrase.starts_line { "\n" } else { " " })
+    text.add(phrases[phrase.choice % phrases.size])
+  }
+
+  before = flagged_brackets(text)
+  for at, byte in text.bytes {
+    if byte != ' ' { continue }
+
+    for line_break in ["\n", " \r\n\t"] {
+      after = flagged_brackets(text[..at] + line_break + text[at + 1..])
+      for index, was_flagged in before { expect after[index] or not was_flagged }
+    }
+  }
+}
