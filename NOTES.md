@@ -11,6 +11,7 @@ None.
 5. The rewritten list keeps every condition's wording.
 6. A clause with too many conditions, or one that can't be read, is marked as unchecked, and never as clear.
 7. Wording that I didn't change stays as it was, and a change isn't lost without my being told.
+8. Wrapping a line never makes an ambiguous or unchecked sentence look clear.
 
 ## Other rules
 - "A unless B" means A and not B.
@@ -20,7 +21,7 @@ None.
 - Conditions that differ only in capitals or spacing are the same condition. Each mention keeps its own wording in a list, apart from spaces at its ends and line breaks, which become a space.
 - Between two conditions there's exactly one connecting word. Anything else, such as "and not", "and/or" or a parenthesis, leaves the clause unchecked, as do unmatched or empty brackets.
 - "Covered" means that the bracketed conditions are met, even after "We don't cover". Such a clause gets a warning and counts as partly checked, going by a fixed list of English words.
-- A blank line ends a clause. After a condition, so does a `.`, `?` or `!` before a space, or a `]` at the end of a line, unless what follows is in lower case, a comma, a semicolon or a connecting word.
+- A blank line ends a clause. After a condition, so does a `.`, `?` or `!` before a space, unless what follows is in lower case, a comma, a semicolon or a connecting word. A line break alone never does.
 - Text with no brackets is kept and listed, but isn't checked. A sentence with one condition isn't rewritten.
 - An example has as few true conditions as it can.
 - A list gets a paragraph of its own. The words before the first condition go above it, and those after the last go below it. A lone full stop, and commas or semicolons next to the list, are dropped.

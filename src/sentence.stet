@@ -18,7 +18,8 @@ pub fn Mistake.advice(self) -> Text {
     :unopened_bracket => "A ] has no [ to open it."
     :empty_condition => "A pair of brackets is empty."
     :not_joined(after) => "Join [{after}] to the next condition with just “and”, “or” or “unless”. "
-      + "Any other words belong inside the brackets."
+      + "Any other words belong inside the brackets. "
+      + "A full stop or a blank line separates two clauses."
   }
 }
 

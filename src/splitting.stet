@@ -48,11 +48,12 @@ fn first_sentence_break(text: Str) -> Span? {
   var follows_condition = false
   for at, byte in text.bytes {
     if byte is '[' | ']' { follows_condition = byte == ']' }
-    if not follows_condition or byte is not '.' | '?' | '!' | ']' { continue }
+    if not follows_condition or byte is not '.' | '?' | '!' { continue }
 
     (space, next) = unicode.split_prefix_where(text[at + 1..], char => char.is_space())
-    is_stop = if byte == ']' { space.has('\n') } else { not space.is_empty() }
-    if is_stop and begins_sentence(next) { return Span { start: at + 1, end: at + 1 + space.size } }
+    if not space.is_empty() and begins_sentence(next) {
+      return Span { start: at + 1, end: at + 1 + space.size }
+    }
   }
 
   none

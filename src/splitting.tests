@@ -6,11 +6,10 @@ expect split("\u{feff}Title\r\n \r\n[a] or\r\n[b]\r\n") == ["Title", "[a] or\r\n
 expect split("1. We pay [a]. 2. We pay [b].\nThat's all.")
   == ["1. We pay [a].", "2. We pay [b].", "That's all."]
 
-expect split("[a] or [b]\n[c] and [d]") == ["[a] or [b]", "[c] and [d]"]
-
 test "a sentence isn't cut where it carries on" {
   text = each(
     "[a] or [St. Ives] and [c]",
+    "[a] or [b]\n[c] and [d]",
     "[a] or [b]\nand [c]",
     "[a] or [b]\nAND [c]",
     "[a] or [b]\n, and [c]",
