@@ -117,6 +117,27 @@ test "clauses need more than a line break between them, and the advice says so" 
 
 expect verdicts("We cover [flood] or [storm]\nand [the home is occupied].") == ["2 readings"]
 
+test "a sentence with numbered items is one unchecked clause" {
+  [first, second, third] = each(
+    ["1.", "2.", "3."],
+    ["i.", "ii.", "iii."],
+    ["A.", "B.", "C."],
+    ["  4.1.", "  4.2.", "  4.3."],
+    ["(a)", "(b)", "(c)"],
+  )
+  text = "We cover:\n{first} [flood]; or\n{second} [storm]; and\n{third} [the home is occupied]."
+  expect verdicts(text) == ["unchecked"]
+  expect screen_after(text).contains("0 ambiguous, 1 unchecked, 0 partly checked")
+}
+
+test "numbered sentences are separate clauses" {
+  (first, second) = each(("1.", "2."), ("a.", "b."), ("i.", "ii."))
+  expect verdicts("{first} We cover [fire] or [smoke].\n{second} {flood}")
+    == ["1 reading", "2 readings"]
+}
+
+expect verdicts("We pay [fire] under section 4. We pay [theft].") == ["1 reading", "1 reading"]
+
 test "Left and Right go round the other readings" {
   (keys, rival) = each(("", 2), (right, 3), (left, 4), (right.repeat(3), 2))
   screen = screen_after("[a] or [b] and [c] or [d]", ["\r", keys])
