@@ -41,3 +41,34 @@ test "everything but whitespace is in a clause, once and in order" (choices: Lis
   text = choices.map(choice => pieces[choice]).join("")
   expect unicode.words(split(text).join(" ")) == unicode.words(text)
 }
+
+type Index = Int where 0 <= it < 26
+type Label = number(u16, List<u8>) | letter(Index) | numeral(Index, List<Index>)
+
+fn Label.written(self) -> Text {
+  match self {
+    :number(first, rest) => "{first}" + rest.map(level => ".{level}").join("")
+    :letter(index) => "abcdefghijklmnopqrstuvwxyz"[index..index + 1]
+    :numeral(first, rest) => ([first] + rest).map(index => ["i", "v", "x"][index % 3]).join("")
+  }
+}
+
+data Item { indentation: Index, label: Label, is_upper: Bool, wording: Index, ending: Index }
+
+test "labelled lines are cut just where their own wording has a full stop" (items: List<Item>) {
+  line_break = each("\n", "\r\n")
+  var text = "We cover [a];", expected: List<Text> = [text], has_ended = false
+  for item in items {
+    gap = line_break + ["", "  ", "\t", "\u{a0}"][item.indentation % 4]
+    label = if item.is_upper { item.label.written().upper_ascii() } else { item.label.written() }
+    ending = ["; or", "; and", ",", "", "."][item.ending % 5]
+    line =
+      "{label}." + [" [b]", "\tFire in [c]", "{line_break}[d] or [e]"][item.wording % 3] + ending
+
+    text.add(gap + line)
+    if has_ended { expected.push(line) } else { expected[expected.size - 1].add(gap + line) }
+    has_ended = ending == "."
+  }
+
+  expect split(text).map(clause => copy clause) == expected
+}
