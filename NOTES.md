@@ -22,6 +22,8 @@ None.
 - Between two conditions there's exactly one connecting word. Anything else, such as "and not", "and/or" or a parenthesis, leaves the clause unchecked, as do unmatched or empty brackets.
 - "Covered" means that the bracketed conditions are met, even after "We don't cover". Such a clause gets a warning and counts as partly checked, going by a fixed list of English words.
 - A blank line ends a clause. After a condition, so does a `.`, `?` or `!` before a space, unless what follows is in lower case, a comma, a semicolon or a connecting word. A line break alone never does.
+- The full stop of a label at the start of a line, after any indentation, ends no sentence. A label is a number such as 2 or 4.1, one letter, or a Roman numeral made of i, v and x, in either case.
+- After a sentence's end, a line with a lower-case label such as `b.` starts a new clause if the words after the label would.
 - Text with no brackets is kept and listed, but isn't checked. A sentence with one condition isn't rewritten.
 - An example has as few true conditions as it can.
 - A list gets a paragraph of its own. The words before the first condition go above it, and those after the last go below it. A lone full stop, and commas or semicolons next to the list, are dropped.

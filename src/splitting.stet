@@ -51,7 +51,9 @@ fn first_sentence_break(text: Str) -> Span? {
     if not follows_condition or byte is not '.' | '?' | '!' { continue }
 
     (space, next) = unicode.split_prefix_where(text[at + 1..], char => char.is_space())
-    if not space.is_empty() and begins_sentence(next) {
+    if space.is_empty() or ends_in_line_label(text[..at + 1]) { continue }
+
+    if begins_sentence(next) or (space.has('\n') and begins_labelled_sentence(next)) {
       return Span { start: at + 1, end: at + 1 + space.size }
     }
   }
@@ -64,4 +66,28 @@ fn begins_sentence(text: Str) -> Bool {
   (word, _) = unicode.split_prefix_where(text, unicode.is_letter)
   is_connective = Connective.all.any(connective => word.equals_no_case_ascii(connective.word))
   not (unicode.is_lower(first) or first is ',' | ';' or is_connective)
+}
+
+// A label such as "b." is in lower case even at the start of a sentence, so what follows it
+// decides.
+fn begins_labelled_sentence(line: Str) -> Bool {
+  (word, rest) = unicode.split_prefix_where(line, char => not char.is_space())
+  is_label(word) and begins_sentence(unicode.split_prefix_where(rest, char => char.is_space()).1)
+}
+
+// Whether the last word is a label, with only indentation before it on its line.
+fn ends_in_line_label(text: Str) -> Bool {
+  (before, word) = unicode.split_suffix_where(text, char => not char.is_space())
+  (_, space) = unicode.split_suffix_where(before, char => char.is_space())
+  space.has('\n') and is_label(word)
+}
+
+// A number such as 2 or 4.1, one letter or a Roman numeral, and then a full stop.
+fn is_label(word: Str) -> Bool {
+  name = word.strip_suffix(".") else return false
+  if name.is_empty() { return false }
+
+  name.split('.').all(part => not part.is_empty() and part.chars.all(unicode.is_digit))
+    or (name.char_count() == 1 and name.chars.all(unicode.is_letter))
+    or name.chars.all(char => char.lower_ascii() is 'i' | 'v' | 'x')
 }

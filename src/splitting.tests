@@ -15,9 +15,17 @@ test "a sentence isn't cut where it carries on" {
     "[a] or [b]\n, and [c]",
     "[a] or [b]. Unless [c]",
     "[a] or [b], e.g. in winter",
+    "[a] or [b].\nc. unless [c]",
+    "[a] or\né. [b]",
     "- all of these:\n  - [a]\n  - [b]\nWe pay. That's all.",
   )
   expect split(text) == [text]
+}
+
+test "any other full stop ends a sentence, even an abbreviation's" {
+  first = "We pay [a] under"
+    + each(" s.", " 4.", "\nsection 4.", "\nlaw.", "\nXL.", "\n4a.", "\n4..", "\n.", "\n4?")
+  expect split("{first} 4 applies to [b].") == [first, "4 applies to [b]."]
 }
 
 type PieceIndex = Int where 0 <= it < 12
