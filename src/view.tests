@@ -86,6 +86,59 @@ test "choosing a reading rewrites the clause, and u brings it back" {
   expect after(flood, ["\r", down, "\r", "u"]).0.document.text == flood
 }
 
+test "a heading stays on its own line, and u brings the original back" {
+  line_break = each("\n", "\r\n")
+  text = "Section 4: Water damage\n{flood}\n".replace("\n", line_break)
+  expect after(text, ["\r", down, "\r"]).0.document.text
+    == """
+      Section 4: Water damage
+      We cover:
+      - all of these:
+          - at least one of these:
+              - [flood]
+              - [storm]
+          - [the home is occupied]
+
+      """.replace("\n", line_break)
+  expect after(text, ["\r", down, "\r", "u"]).0.document.text == text
+}
+
+// The lines that the right-hand panel shows for the first reading of a clause.
+fn preview_of(text: Str, index: Size = 0) -> Text {
+  var app = App(Frozen.of(Document(text))), session = ui.Session.new((80, 24))
+  app.selected = index
+  app.start_choosing()
+  rows = render(edit session, edit app).text().lines().filter_map(row => {
+    copy (try row.cut_text("││ ").1).trim_end().trim_suffix("│").trim_end()
+  })
+
+  rows.join("\n").trim_end()
+}
+
+const wrapped = "  4. Terms apply.\n     We cover [fire] or [smoke] up to the\n     limit shown."
+const wrapped_list = """
+    4. Terms apply.
+       We cover:
+  - at least one of these:
+      - [fire]
+      - [smoke]
+  up to the
+       limit shown.
+  """
+
+test "the words around a list keep their lines and indentation, as the preview shows" {
+  saved = after(wrapped, ["\r", "\r"]).0.document.text
+  expect saved == wrapped_list and verdicts(saved) == ["list"]
+  expect preview_of(wrapped) == wrapped_list
+}
+
+test "indentation is kept in the middle of a paragraph too" {
+  text = "  3. We pay [a].\n{wrapped}\n  5. We pay [b]."
+  expect after(text, [down, "\r", "\r"]).0.document.text
+    == "  3. We pay [a].\n\n{wrapped_list}\n\n  5. We pay [b]."
+  expect preview_of(text, 1) == wrapped_list
+}
+
 test "the deepest list has room for its words" {
   text = "[a] or [b] and [c] or [d] and [e] or [f] and [subsidence] or [h]"
   expect screen_after(text, ["\r", "\t", down.repeat(9)]).contains("- [subsidence]")
