@@ -12,6 +12,7 @@ None.
 6. A clause with too many conditions, or one that can't be read, is marked as unchecked, and never as clear.
 7. Wording that I didn't change stays as it was, and a change isn't lost without my being told.
 8. Wrapping a line never makes an ambiguous or unchecked sentence look clear.
+9. Choosing a reading never joins, drops or changes my lines above and below the conditions, apart from the punctuation and spaces next to the list.
 
 ## Other rules
 - "A unless B" means A and not B.
@@ -26,7 +27,7 @@ None.
 - After a sentence's end, a line with a lower-case label such as `b.` starts a new clause if the words after the label would.
 - Text with no brackets is kept and listed, but isn't checked. A sentence with one condition isn't rewritten.
 - An example has as few true conditions as it can.
-- A list gets a paragraph of its own. The words before the first condition go above it, and those after the last go below it. A lone full stop, and commas or semicolons next to the list, are dropped.
+- A list gets a paragraph of its own, even if another clause shared its line. The words before the first condition go above it, and those after the last go below it, with their own line breaks and indentation. Those above get a colon, unless they end in `:`, `.`, `?` or `!`. A lone full stop, and commas or semicolons next to the list, are dropped.
 - A list may be edited, and be any length. One whose lines or indentation no longer fit the form is unchecked.
 - A new clause goes at the end of the file. A blank draft changes nothing. Undo goes back to when the editor was started.
 - A file has to be UTF-8. If it has CR LF line endings, new lines get them too.

@@ -49,7 +49,7 @@ pub fn App.select_next_problem(edit self) {
 pub fn App.start_choosing(edit self) {
   selected = @selected_clause() else return
   if selected.can_be_rewritten() and selected.finding is :checked(found) {
-    @mode = :choosing(Choice(found))
+    @mode = :choosing(Choice(found, @document.margin(@selected)))
   }
 }
 

@@ -8,7 +8,7 @@ fn Line.holding(self, words: Str) -> Text {
 }
 
 fn written(lines: [Line]) -> Text {
-  wordings = ["Section 4:  Water", "up to the limit;", "- see the note,", "É"]
+  wordings = ["Section 4:  Water", "Up to the limit;", "- see the note,", "É"]
   lines.map(line => line.holding(wordings[line.words])).join("")
 }
 

@@ -7,15 +7,16 @@ pub type Choice {
   pub readonly found: Frozen<Analysis>,
   pub readonly reading: Size,
   pub readonly rival: Size,
+  margin: Text,
 }
   // A reading is compared with another one, if there's any other.
   claim if @found.readings.size > 1 {
     @reading < @found.readings.size and @rival < @found.readings.size and @reading != @rival
   }
 
-pub fn Choice.new(take found: Analysis) -> Choice {
+pub fn Choice.new(take found: Analysis, margin: Str = "") -> Choice {
   rival = if found.readings.size > 1 { 1 } else { 0 }
-  Choice { found: Frozen.of(found), reading: 0, rival }
+  Choice { found: Frozen.of(found), reading: 0, rival, margin }
 }
 
 // Moving onto the rival swaps the two.
@@ -40,4 +41,6 @@ pub fn Choice.example(self) -> Example? {
   if @found.readings.size > 1 { @found.example(@reading, @rival) } else { none }
 }
 
-pub fn Choice.rewritten(self) -> Text { list_text.rewrite(@found, @found.readings[@reading]) }
+pub fn Choice.rewritten(self) -> Text {
+  list_text.rewrite(@found, @found.readings[@reading], @margin)
+}

@@ -34,22 +34,33 @@ pub fn Document.adding(self, wording: Str) -> Document {
 pub fn Document.replacing(self, index: Size, wording: Str) -> Document {
   require index < @clauses.size
 
-  var span = @spans[index], inserted = copy wording
+  var span = @spans[index]
+  var above = copy @text[..span.start], below = copy @text[span.end..]
 
-  // A list needs a paragraph of its own, or the sentences beside it would become part of it.
+  // A list needs a paragraph of its own, or the sentences beside it would become part of it. Its
+  // wording includes the indentation of its first line.
   if list_text.has_list(wording) {
+    span.start -= @margin(index).size
     if index > 0 and @gap(index).count("\n") < 2 {
-      span.start = @spans[index - 1].end
-      inserted = "\n\n" + inserted
+      above = @text[..@spans[index - 1].end] + @paragraph_break(@gap(index))
     }
 
     if index + 1 < @spans.size and @gap(index + 1).count("\n") < 2 {
-      span.end = @spans[index + 1].start
-      inserted.add("\n\n")
+      // Spaces are kept at the end of the user's words, but not after the list's last item.
+      gap = if wording.ends_with("]") { "" } else { @gap(index + 1) }
+      below = @paragraph_break(gap) + @margin(index + 1) + @text[@spans[index + 1].start..]
     }
   }
 
-  @splicing(span, inserted)
+  Document(above + @with_line_breaks(wording, @text[span.start..span.end]) + below, @clauses)
+}
+
+// The indentation of a clause that starts a line, unless that's part of its text, as it is for the
+// first clause of a paragraph.
+pub fn Document.margin(self, index: Size) -> Str {
+  require index < @clauses.size
+
+  @gap(index).cut_last('\n').1 else ""
 }
 
 // Removes a clause with the space on one side of it, in a way that joins no paragraphs.
@@ -74,7 +85,35 @@ fn Document.gap(self, index: Size) -> Str {
   @text[start..end]
 }
 
+// Ends a line as `gap` does, if it does, and adds a blank line.
+fn Document.paragraph_break(self, gap: Str) -> Text {
+  (spaces, some(_)) = gap.cut('\n') else return @line_break().repeat(2)
+  "{spaces}\n{@line_break()}"
+}
+
+// New lines end as the file's do. A file may mix LF and CR LF, so the lines at each end of
+// `wording` that it shares with `original` keep the endings that they have there.
+fn Document.with_line_breaks(self, wording: Str, original: Str) -> Text {
+  plain = original.replace("\r\n", "\n")
+  head = wording.common_prefix(plain)
+  tail = wording[head.size..].common_suffix(plain[head.size..])
+  changed = wording[head.size..wording.size - tail.size].replace("\n", @line_break())
+
+  lines = original.split_inclusive('\n').filter(line => line.ends_with("\n"))
+  head_returns = lines.first_items(head.count("\n")).count(line => line.ends_with("\r\n"))
+  tail_returns = lines.last_items(tail.count("\n")).count(line => line.ends_with("\r\n"))
+  original.first_bytes(head.size + head_returns)
+    + changed
+    + original.last_bytes(tail.size + tail_returns)
+}
+
+fn Document.line_break(self) -> Str {
+  if @text.contains("\r\n") { "\r\n" } else { "\n" }
+}
+
 fn Document.splicing(self, span: Span, inserted: Str) -> Document {
-  line_break = if @text.contains("\r\n") { "\r\n" } else { "\n" }
-  Document(@text[..span.start] + inserted.replace("\n", line_break) + @text[span.end..], @clauses)
+  Document(
+    @text[..span.start] + inserted.replace("\n", @line_break()) + @text[span.end..],
+    @clauses,
+  )
 }

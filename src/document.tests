@@ -12,7 +12,8 @@ test "replacing a clause leaves the rest as it was" {
 }
 
 test "a list gets a paragraph of its own" {
-  changed = Document(each("A [a]. B [b].\nC [c].", "A [a].\n\nB [b].\n\nC [c].")).replacing(1, list)
+  text = each("A [a]. B [b].\nC [c].", "A [a].\n  B [b]. \nC [c].", "A [a].\n\nB [b].\n\nC [c].")
+  changed = Document(text).replacing(1, list)
   expect changed.text == "A [a].\n\n{list}\n\nC [c]."
   expect changed.clauses[1].finding is :list
 }
@@ -21,6 +22,13 @@ test "new lines end as the file's do" {
   changed = Document("[a]\r\n\r\n[b]\r\n").replacing(0, list)
   expect changed.text == "- all of these:\r\n  - [x]\r\n\r\n[b]\r\n"
   expect changed.clauses[0].text == list
+}
+
+test "a kept line keeps its own ending, in a file that mixes them" {
+  changed = Document("[a].\r\n  Title\nIf [x] up to\nthe limit")
+    .replacing(1, "  Title\nIf:\n{list}\nup to\nthe limit")
+  expect changed.text
+    == "[a].\r\n\r\n  Title\nIf:\r\n- all of these:\r\n  - [x]\r\nup to\nthe limit"
 }
 
 test "removing a clause keeps the paragraphs apart" {

@@ -14,18 +14,35 @@ table heading_text(heading: Heading, is_negated: Bool) -> Str {
   :any_of | true  => "none of these:"
 }
 
-pub fn rewrite(found: Analysis, reading: Grouping) -> Text {
+// `margin` is any indentation that the sentence has in the file, before its own text.
+pub fn rewrite(found: Analysis, reading: Grouping, margin: Str = "") -> Text {
   var lines = List<Text>()
-  opening = unicode.trim_where(found.sentence.opening, is_pause)
+  (opening, _) = unicode.split_suffix_where(found.sentence.opening, is_pause)
   if opening.bytes.last() is some(last) {
-    lines.push(if last is ':' | '.' | '?' | '!' { opening } else { "{opening}:" })
+    colon = if last is ':' | '.' | '?' | '!' { "" } else { ":" }
+    lines.push("{margin}{opening}{colon}")
   }
 
   for line in outline.lay_out(reading) { lines.push(line_text(line, found.sentence.conditions)) }
 
-  ending = unicode.trim_where(found.sentence.ending, is_pause).trim_prefix(". ")
-  if ending is not "" | "." { lines.push(ending) }
+  if words_below(found.sentence.ending) is some(words) { lines.push(words) }
   lines.join("\n")
+}
+
+// Drops the punctuation and spaces next to the list. Words that start a line keep its indentation.
+fn words_below(ending: Str) -> Text? {
+  if unicode.trim_where(ending, is_pause) is "" | "." { return none }
+
+  var words = unicode.split_prefix_where(ending, is_pause).1
+  if words.strip_prefix(".") is some(rest) {
+    (space, next) = unicode.split_prefix_where(rest, char => char.is_space())
+    if not space.is_empty() { words = next }
+  }
+
+  dropped = ending[..ending.size - words.size]
+  (margin, _) =
+    unicode.split_prefix_where(dropped.cut_last('\n').1 else "", char => char.is_space())
+  margin + words
 }
 
 fn line_text(line: Line, conditions: [Text]) -> Text {

@@ -37,6 +37,25 @@ expect rewritten("Cover: [fire] unless [arson] or [war]") == """
           - [war]
   """
 
+test "only the punctuation and spaces next to the list are dropped" {
+  (opening, above) = each(
+    ("  ", ""),
+    ("If ; ", "If:\n"),
+    (", as agreed,\n  ", ", as agreed:\n"),
+    (" Terms.\n", " Terms.\n"),
+  )
+  (ending, below) = each(
+    (" .", ""),
+    (";\n.,", ""),
+    (". and more", "\nand more"),
+    (".\n  and more", "\n  and more"),
+    (",\n\t; we pay;", "\n\twe pay;"),
+    ("...", "\n..."),
+  )
+  expect rewritten("{opening}[a] or [b]{ending}")
+    == "{above}- at least one of these:\n    - [a]\n    - [b]{below}"
+}
+
 // Reads the item at `at` as a person would, from its words and its indentation alone.
 fn is_met(lines: [Str], at: Int, truths: [Bool]) -> Bool {
   (margin, some(content)) = lines[at].cut_text("- ") else panic("it isn't an item")

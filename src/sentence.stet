@@ -2,7 +2,7 @@
 import unicode
 import ./grouping { Connective }
 
-// `opening` and `ending` are the words before the first condition and after the last.
+// `opening` and `ending` are the text before the first condition and after the last, as written.
 pub data Sentence {
   opening: Text,
   conditions: List<Text>,
@@ -42,12 +42,7 @@ pub fn parse(text: Str) -> Sentence? {
     following = after
   }
 
-  Sentence {
-    opening: on_one_line(opening),
-    conditions,
-    connectives,
-    ending: on_one_line(following),
-  }
+  Sentence { opening, conditions, connectives, ending: following }
 }
 
 // No other word is skipped, since it could change the meaning, as "not" would.

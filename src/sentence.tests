@@ -1,9 +1,9 @@
 test "a sentence is split into its parts" {
   expect parse("We cover [flood] OR [storm], unless [the home is empty] in full.") == Sentence {
-    opening: "We cover",
+    opening: "We cover ",
     conditions: ["flood", "storm", "the home is empty"],
     connectives: [:either, :unless],
-    ending: "in full.",
+    ending: " in full.",
   }
 }
 
