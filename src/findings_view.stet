@@ -77,15 +77,18 @@ fn explanation(obstacle: Obstacle) -> Text {
   }
 }
 
-// A list's item wraps within its own indentation, which carries its meaning.
+// A list's item wraps within its own indentation, which carries its meaning. Any other line is
+// plain text, since its indentation may have tabs, or be wider than the panel.
 pub fn indented_text(text: Str) {
   for line in text.lines() {
-    content = line.trim_start().trim_prefix("- ")
-    margin = line[..line.size - content.size]
-    ui.row(() => {
-      ui.label(margin, width: :fixed(margin.size))
-      ui.text(content, width: :fill)
-    })
+    if line.trim_start().strip_prefix("- ") is some(content) {
+      ui.row(() => {
+        ui.label(line[..line.size - content.size], width: :fit)
+        ui.text(content, width: :fill)
+      })
+    } else {
+      ui.text(line)
+    }
   }
 }
 

@@ -139,6 +139,11 @@ test "indentation is kept in the middle of a paragraph too" {
   expect preview_of(text, 1) == wrapped_list
 }
 
+test "the preview shows a heading that's indented by a tab, or far to the right" {
+  expect preview_of("\tHome policy\n{flood}").starts_with("        Home policy\nWe cover:\n")
+  expect preview_of(" ".repeat(60) + "Home policy\n{flood}").contains("Home policy\nWe cover:\n")
+}
+
 test "the deepest list has room for its words" {
   text = "[a] or [b] and [c] or [d] and [e] or [f] and [subsidence] or [h]"
   expect screen_after(text, ["\r", "\t", down.repeat(9)]).contains("- [subsidence]")
