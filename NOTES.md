@@ -28,8 +28,8 @@ None.
 - Text with no brackets is kept and listed, but isn't checked. A sentence with one condition isn't rewritten.
 - An example has as few true conditions as it can.
 - A list gets a paragraph of its own, even if another clause shared its line. The words before the first condition go above it, and those after the last go below it, with their own line breaks and indentation. Those above get a colon, unless they end in `:`, `.`, `?` or `!`. A lone full stop, and commas or semicolons next to the list, are dropped.
-- A list may be edited, and be any length. One whose lines or indentation no longer fit the form is unchecked.
+- A list may be edited, and be any length. One whose lines or indentation no longer fit the form is unchecked. A paragraph is taken for a list if any line is just a list's heading, such as `- all of these:`, however that line came about.
 - A new clause goes at the end of the file. A blank draft changes nothing. Undo goes back to when the editor was started.
-- A file has to be UTF-8. If it has CR LF line endings, new lines get them too.
+- A file has to be UTF-8. If it has CR LF line endings, new lines get them too, and a line that a rewrite keeps has the ending that it had.
 - A file that someone else has changed isn't overwritten. A failed save is shown, and tried again at the next change and on leaving. If it still fails, the wording is printed and the exit code is 1.
 - A draft that's interrupted by Ctrl-C or a signal is printed, and not saved.
