@@ -46,6 +46,15 @@ test "a change is saved, and the rest of the file is kept byte for byte" {
     == "\u{feff}Title \r\n\r\n- at least one of these:\r\n    - [a]\r\n    - [b]\r\n".bytes
 }
 
+test "a deletion is saved at Enter, and not on leaving" {
+  run_as_written()
+  (keys, saved) = each(("d", "[a]\n\n[b]\n"), ("dd", "[a]\n\n[b]\n"), ("d\r", "[b]\n"))
+  io.save("policy.txt", "[a]\n\n[b]\n")
+  Stdin.after(1s, keys)
+  Stdin.after(2s, "\x03")
+  expect main() == 130 and io.read_text("policy.txt") == saved
+}
+
 test "no file is made until there's a change" {
   run_as_written()
   Stdin.after(1s, "q")

@@ -232,6 +232,53 @@ test "d deletes a clause" {
   expect screen_after("[a]\n\n[b]\n", [down, "ddd"]).contains("Press a to add a clause")
 }
 
+const section = """
+  Section 4: Water damage to the buildings of your home
+  1. You must tell us of any claim within 30 days.
+  2. The excess is £250.
+  3. We cover [flood] or [storm].
+  """
+const policy = section + "\n4. We cover [burst pipes].\n"
+
+test "d shows all that will go, and a second d doesn't delete it" {
+  (app, screen) = after(policy, [each("d", "dd")])
+  expect app.document.text == policy
+  expect screen.contains(section) and not screen.contains("burst pipes")
+  expect screen.contains("4 lines") and screen.contains("enter delete escape back")
+}
+
+test "Enter deletes the clause that's shown, as one step for u" {
+  expect after(policy, ["d", "\r"]).0.document.text == "4. We cover [burst pipes].\n"
+
+  (app, _) = after(policy, ["d", "\r", "u"])
+  expect app.document.text == policy and not app.can_undo()
+}
+
+test "Esc goes back to the clause that would have been deleted" {
+  (app, _) = after(policy, [down, "d", escape])
+  expect app.document.text == policy and not app.can_undo()
+  expect app.mode is :browsing and app.selected == 1
+}
+
+test "each line of a long clause can be read before it's deleted" {
+  lines = List.filled_by(60, index => "Term {index + 1} applies.") + ["We cover [fire]."]
+  for index, line in lines {
+    screen = screen_after(lines.join("\n"), ["d", down.repeat(index)])
+    expect screen.contains("61 lines") and screen.contains(line)
+  }
+}
+
+test "the end of a long line can be read before it's deleted" {
+  text = "We cover [fire] in " + "very ".repeat(595) + "truth."
+  expect text.size == 3000 and screen_after(text, ["d"]).contains("1 line ")
+  expect screen_after(text, ["d", down.repeat(30)]).contains("truth.")
+}
+
+test "d does nothing in an empty file" {
+  (app, screen) = after("", ["d"])
+  expect screen == screen_after("") and app.mode is :browsing and not app.can_undo()
+}
+
 type Step = press(u8) | paste(Text) | paste_clause | resize(u8, u8)
 type Steps = List<Step> where it.size <= 60
 
