@@ -279,6 +279,75 @@ test "d does nothing in an empty file" {
   expect screen == screen_after("") and app.mode is :browsing and not app.can_undo()
 }
 
+type Width = Int where 0 <= it <= 100
+data WordedLine { indentation: Width, has_tab: Bool, form: u8, word_size: Width }
+type WordedLines = List<WordedLine> where 1 <= it.size <= 6
+
+// These make every kind of clause. Each * stands for a word.
+const line_forms = [
+  "* applies.",
+  "We pay * for [*] or [*] up to *.",
+  "[*] and not [*",
+  "- * *",
+  "*\n- all of these:\n    - [*]\n",
+  "*\n",
+]
+
+// Each word ends in a wide character of its own, by which it's known however it's wrapped.
+fn marked_wording(lines: [WordedLine]) -> Text {
+  var text = ""
+  for line in lines {
+    text.add(" ".repeat(line.indentation) + if line.has_tab { "\t" } else { "" })
+    for index, piece in line_forms[line.form % line_forms.size].split('*').list() {
+      mark = Char.of(u32(0x4e00 + text.size)) else panic("the marks have run out")
+      text.add(if index == 0 { copy piece } else { "{"x".repeat(line.word_size)}{mark}{piece}" })
+    }
+
+    text.add("\n")
+  }
+
+  text
+}
+
+fn marks_in(text: Str) -> Set<Char> {
+  Set.of(text.char_list().filter(char => char is '\u{4e00}'..='\u{9fff}'))
+}
+
+test "on any size of screen, only Enter deletes, and only what the arrows have shown" (
+  lines: WordedLines,
+  selected: u8,
+  columns: Width,
+  rows: Width,
+  presses: [u8; 4],
+) {
+  original = marked_wording(lines)
+  var app = App(Frozen.of(Document(original))), session = ui.Session.new((columns, rows))
+  app.selected = selected % app.document.clauses.size
+  _ = render(edit session, edit app)
+  session.send_keys("d")
+
+  var seen = Set<Char>()
+  for _ in 0..original.size {
+    seen.add_all(marks_in(render(edit session, edit app).text()))
+    session.send_keys(down)
+  }
+
+  others = session.active_events().filter(event => event is not :key(:enter | :escape, :plain))
+  for number in presses {
+    session.send_event(:key(:char(Char(number)), :plain))
+    if not others.is_empty() { session.send_event(others[number % others.size]) }
+    _ = render(edit session, edit app)
+  }
+
+  expect app.document.text == original and not app.can_undo()
+
+  session.send_keys("\r")
+  _ = render(edit session, edit app)
+  lost = marks_in(original).difference(marks_in(app.document.text))
+  if columns >= 10 and rows >= 10 { expect not lost.is_empty() }
+  expect lost == seen or app.document.text == original
+}
+
 type Step = press(u8) | paste(Text) | paste_clause | resize(u8, u8)
 type Steps = List<Step> where it.size <= 60
 
