@@ -4,7 +4,7 @@ import ./choice { Choice }
 import ./clause { Clause }
 import ./document { Document }
 
-pub type Mode = browsing | choosing(Choice) | writing(Draft)
+pub type Mode = browsing | choosing(Choice) | writing(Draft) | deleting
 
 // Wording that's being typed. `checked` is its analysis, as of the last call of `check`.
 pub type Draft { pub text: Text, pub readonly is_new: Bool, checked: Frozen<Document> }
@@ -90,8 +90,12 @@ pub fn App.finish_writing(edit self) {
   @mode = :browsing
 }
 
+pub fn App.start_deleting(edit self) {
+  if @selected < @document.clauses.size { @mode = :deleting }
+}
+
 pub fn App.delete(edit self) {
-  if @selected >= @document.clauses.size { return }
+  if @mode is not :deleting { return }
 
   @change_to(@document.removing(@selected))
   if @selected > 0 and @selected == @document.clauses.size { @selected -= 1 }

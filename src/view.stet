@@ -17,6 +17,7 @@ pub fn show(edit app: App) {
     :browsing => ui.component("browser", () => browser(edit app, rows))
     :choosing(_) => ui.component("chooser", () => chooser(edit app, columns, rows))
     :writing(_) => ui.component("writer", () => writer(edit app, rows))
+    :deleting => ui.component("deleter", () => deleter(edit app, columns, rows))
   })
 
   ui.key_help()
@@ -39,7 +40,7 @@ fn browser(edit app: App, rows: Size) {
 
     if ui.is_pressed(:char('n'), help: "next problem") { app.select_next_problem() }
     if ui.is_pressed(:char('e'), help: "edit") { app.start_editing() }
-    if ui.is_pressed(:char('d'), help: "delete") { app.delete() }
+    if ui.is_pressed(:char('d'), help: "delete") { app.start_deleting() }
   } else {
     instructions_panel("Press a to add a clause")
   }
@@ -121,6 +122,31 @@ fn writer(edit app: App, rows: Size) {
 
   if is_finished { app.finish_writing() }
   if ui.is_pressed(:escape, help: "discard") { app.mode = :browsing }
+}
+
+fn deleter(edit app: App, columns: Size, rows: Size) {
+  selected = app.selected_clause() else return
+
+  // One wide character has to fit within the panel's border, padding and scroll bar.
+  is_readable = columns >= 7 and rows >= 3
+  if is_readable {
+    deletion_panel(app.document.margin(app.selected) + selected.text)
+  } else {
+    ui.text("Enlarge the window first.", style: findings_view.bad)
+  }
+
+  if ui.is_pressed(:enter, help: "delete") and is_readable { app.delete() }
+  if ui.is_pressed(:escape, help: "back") { app.mode = :browsing }
+}
+
+// A list's items are plain text here, since one that wrapped within its own indentation could be
+// left with no room for its words.
+fn deletion_panel(wording: Str) {
+  lines = wording.split('\n').list()
+  title = "Delete this clause, on {lines.size.with_noun("line")} of the file? ↑↓"
+  ui.panel(title, height: :fill, padding: (1, 0), () => {
+    ui.scroll_list("wording", lines.size, index => ui.text(lines[index]))
+  })
 }
 
 fn instructions_panel(title: Str) {

@@ -227,9 +227,9 @@ test "a blank or unchanged draft changes nothing" {
   expect app.mode is :browsing and not app.can_undo()
 }
 
-test "d deletes a clause" {
-  expect after("[a]\n\n[b]\n", [down, "d"]).0.document.text == "[a]\n"
-  expect screen_after("[a]\n\n[b]\n", [down, "ddd"]).contains("Press a to add a clause")
+test "d and Enter delete a clause" {
+  expect after("[a]\n\n[b]\n", [down, "d\r"]).0.document.text == "[a]\n"
+  expect screen_after("[a]\n\n[b]\n", [down, "d\rd\rd\r"]).contains("Press a to add a clause")
 }
 
 const section = """
@@ -258,6 +258,14 @@ test "Esc goes back to the clause that would have been deleted" {
   (app, _) = after(policy, [down, "d", escape])
   expect app.document.text == policy and not app.can_undo()
   expect app.mode is :browsing and app.selected == 1
+}
+
+test "a clause that's about to be deleted is shown with its indentation" {
+  var app = App(Frozen.of(Document("3. We pay [a].\n{wrapped}")))
+  var session = ui.Session.new((80, 24))
+  session.send_keys("{down}d")
+  screen = render(edit session, edit app).text()
+  expect wrapped.lines().all(line => screen.contains("│ {line} "))
 }
 
 test "each line of a long clause can be read before it's deleted" {
