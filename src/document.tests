@@ -43,6 +43,30 @@ test "removing a clause keeps the paragraphs apart" {
 
 expect Document("[a]\n").removing(0).text == ""
 
+test "removing a clause leaves the next line's indentation as it was" {
+  fire = "1. We cover [fire].\n"
+  theft = "2. We cover [theft].\n"
+  expect Document("{fire}    a. We pay for [smoke].\n{theft}").removing(1).text == fire + theft
+
+  locks = "    a. We pay for [locks].\n"
+  expect Document(fire + theft + locks).removing(1).text == fire + locks
+
+  mark = each("", "\u{feff}")
+  expect Document("{mark}  {fire}  {theft}").removing(0).text == "{mark}  {theft}"
+}
+
+test "removing one of a line's two clauses keeps its indentation" {
+  (index, expected) = each((0, "  We cover [theft].\n"), (1, "  We cover [fire].\n"))
+  expect Document("  We cover [fire]. We cover [theft].\n").removing(index).text == expected
+}
+
+expect Document("We cover [fire].  \r\nWe cover [theft].\n").removing(1).text
+  == "We cover [fire].  \r\n"
+
+expect Document("We cover [fire].\n\n  We cover [theft].\n\n    We cover [hail].\n")
+    .removing(1).text
+  == "We cover [fire].\n\n    We cover [hail].\n"
+
 const phrases = [
   "or [b]",
   "and [c]",
