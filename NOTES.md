@@ -14,6 +14,7 @@ None.
 8. Wrapping a line never makes an ambiguous or unchecked sentence look clear.
 9. Choosing a reading never joins, drops or changes my lines above and below the conditions, apart from the punctuation and spaces next to the list.
 10. Nothing is deleted until I've been able to read all of it, and have agreed.
+11. Deleting a clause changes no line of wording that the clause isn't on.
 
 ## Other rules
 - "A unless B" means A and not B.
@@ -31,6 +32,8 @@ None.
 - A list gets a paragraph of its own, even if another clause shared its line. The words before the first condition go above it, and those after the last go below it, with their own line breaks and indentation. Those above get a colon, unless they end in `:`, `.`, `?` or `!`. A lone full stop, and commas or semicolons next to the list, are dropped.
 - A list may be edited, and be any length. One whose lines or indentation no longer fit the form is unchecked. A paragraph is taken for a list if any line is just a list's heading, such as `- all of these:`, however that line came about.
 - Enter deletes whether or not the wording has been scrolled to its end. In a window that's too small to show any of the wording, it does nothing.
+- A deleted clause that has its lines to itself takes the blank lines on one side: those below the file's first clause, those above its last, and otherwise those on the side with fewer, or below if they're equal.
+- If another clause follows a deleted one on its line, it moves to where that began. If one only comes before, the space between them goes, and the spaces and line ending after the deleted one stay.
 - A new clause goes at the end of the file. A blank draft changes nothing. Undo goes back to when the editor was started.
 - A file has to be UTF-8. If it has CR LF line endings, new lines get them too, and a line that a rewrite keeps has the ending that it had.
 - A file that someone else has changed isn't overwritten. A failed save is shown, and tried again at the next change and on leaving. If it still fails, the wording is printed and the exit code is 1.

@@ -1,5 +1,6 @@
 // The text of a file, and the clauses in it. An edit replaces one stretch of the text, so the rest
 // stays as it was written.
+import unicode
 import ./clause { Clause }
 import ./list_text
 import ./splitting { Span, clause_spans }
@@ -63,20 +64,34 @@ pub fn Document.margin(self, index: Size) -> Str {
   @gap(index).cut_last('\n').1 else ""
 }
 
-// Removes a clause with the space on one side of it, in a way that joins no paragraphs.
+// Removes a clause with the space on one side of it, in a way that joins no paragraphs. One that
+// has its lines to itself takes those whole lines, and the blank lines on that side.
 pub fn Document.removing(self, index: Size) -> Document {
   require index < @clauses.size
 
   var span = @spans[index]
+  (before, after) = (@gap(index), @gap(index + 1))
   is_last = index + 1 == @spans.size
-  if index > 0 and (is_last or @gap(index).count("\n") < @gap(index + 1).count("\n")) {
-    span.start -= @gap(index).size
+  if not is_last and not after.has('\n') {
+    // The next clause takes its place, after any indentation that's part of its text.
+    span.start += leading_space(@text[span.start..span.end]).size
+    span.end += after.size
+  } else if index > 0 and not before.has('\n') {
+    span.start -= before.size
+  } else if index > 0 and (is_last or before.count("\n") < after.count("\n")) {
+    span.start -= after_first_line(before).size
+    span.end += after.size - after_first_line(after).size
   } else {
-    span.end += @gap(index + 1).size
+    span.start -= @margin(index).size
+    span.end += after.size - if is_last { 0 } else { @margin(index + 1).size }
   }
 
   @splicing(span, "")
 }
+
+fn leading_space(text: Str) -> Str { unicode.split_prefix_where(text, char => char.is_space()).0 }
+
+fn after_first_line(text: Str) -> Str { text.cut('\n').1 else "" }
 
 // The space before the clause at `index`, or for the index past the end, after the last clause.
 fn Document.gap(self, index: Size) -> Str {
