@@ -27,7 +27,7 @@ const flood_list = """
 
 fn main() {
   longest = "[a] unless [b] unless [c] unless [d] unless [e] unless [f] unless [g] unless [h]"
-  original = "{longest}\n\n[a]" + " or [b]".repeat(9999) + "\n"
+  original = "{longest}\n\n[a]" + " or [b]".repeat(9998) + " or [last]\n"
   io.save("policy.txt", original)
 
   program = settings.program("PROGRAM") else panic("PROGRAM isn't set")
@@ -45,6 +45,15 @@ fn main() {
   wait_for(terminal, edit screen, "429 readings")
   terminal.add("n".bytes)
   wait_for(terminal, edit screen, "It has 10000 conditions")
+
+  // Read to the end of that clause, delete it and bring it back.
+  terminal.add("d\x1b[F".bytes)
+  wait_for(terminal, edit screen, "[last]")
+  terminal.add("\r".bytes)
+  wait_for(terminal, edit screen, "0 unchecked")
+  if io.read_text("policy.txt") != "{longest}\n" { panic("it deleted the wrong text") }
+  terminal.add("u".bytes)
+
   terminal.add("a{flood}".bytes)
   wait_for(terminal, edit screen, "Excluded by 2. ([flood] or [storm]) and [the home is occupied]")
 
