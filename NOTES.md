@@ -1,7 +1,7 @@
 # Notes
 
 ## Open questions
-None.
+- Should `e` include the indentation of a clause's first line? In the middle of a paragraph it doesn't, and that indentation stays in the file. So if an indented heading is edited out there, its indentation is added to the next line's.
 
 ## Rules that must always hold
 1. No way of grouping my clause is missed, and none is made up.
