@@ -1,3 +1,4 @@
+import ./reader { reading_covers }
 import ./samples { Link, Links, analyzed, case_for, chain, every_chain, every_combination }
 
 fn readings_of(text: Str) -> List<Text> {
@@ -60,36 +61,11 @@ test "every short sentence has each of the model's meanings once" {
 
 test "so does a long one, or one with repeats" (links: Links) { check_against_model(links) }
 
-// Evaluates a reading's words as a person would, and fails if they leave the grouping open.
-fn read_chain(edit unread: List<Text>, truths: [Bool]) -> Bool {
-  var is_met = read_operand(edit unread, truths), previous = ""
-  while unread.pop() is some(word) and word != ")" {
-    expect previous == "" or (previous == word and word != "unless")
-    next = read_operand(edit unread, truths)
-    is_met = match word {
-      "and" => is_met and next
-      "or" => is_met or next
-      else => is_met and not next
-    }
-
-    previous = word
-  }
-
-  is_met
-}
-
-fn read_operand(edit unread: List<Text>, truths: [Bool]) -> Bool {
-  word = unread.pop() else panic("it ends too soon")
-  if word == "(" { return read_chain(edit unread, truths) }
-  truths[samples.name_index(word[1..word.size - 1])]
-}
-
 test "a reading is shown with parentheses that give its meaning" (links: Links, choice: u16) {
   found = analyzed(chain(links))
   reading = found.readings[choice % found.readings.size]
-  spaced = found.parenthesized(reading).replace("(", "( ").replace(")", " )")
+  shown = found.parenthesized(reading)
   for truths in every_combination(8) {
-    var unread = spaced.words().map(word => copy word).reversed()
-    expect read_chain(edit unread, truths) == reading.covers(case_for(found, truths))
+    expect reading_covers(shown, truths) == reading.covers(case_for(found, truths))
   }
 }

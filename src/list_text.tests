@@ -1,6 +1,5 @@
-import ./samples {
-  Link, Links, analyzed, case_for, chain, every_chain, every_combination, name_index,
-}
+import ./reader { bracketed, list_covers }
+import ./samples { Link, Links, analyzed, case_for, chain, every_chain, every_combination }
 
 fn rewritten(text: Str, reading: Size = 0) -> Text {
   found = analyzed(text)
@@ -56,34 +55,13 @@ test "only the punctuation and spaces next to the list are dropped" {
     == "{above}- at least one of these:\n    - [a]\n    - [b]{below}"
 }
 
-// Reads the item at `at` as a person would, from its words and its indentation alone.
-fn is_met(lines: [Str], at: Int, truths: [Bool]) -> Bool {
-  (margin, some(content)) = lines[at].cut_text("- ") else panic("it isn't an item")
-  var items = List<Bool>()
-  for below in at + 1..lines.size {
-    if not lines[below].starts_with("{margin} ") { break }
-    if lines[below].starts_with("{margin}    -") { items.push(is_met(lines, below, truths)) }
-  }
-
-  match content {
-    "all of these:" => not items.has(false)
-    "not all of these:" => items.has(false)
-    "at least one of these:" => items.has(true)
-    "none of these:" => not items.has(true)
-    else => truths[name_index(bracketed(content)[0])] != content.starts_with("not ")
-  }
-}
-
-fn bracketed(text: Str) -> List<Str> { text.split('[').list()[1..].map(piece => piece.cut(']').0) }
-
 fn check_rewrite(found: Analysis, reading: Grouping, names: Size, original: Str) {
   text = rewrite(found, reading)
   expect bracketed(text) == bracketed(original)
   expect found.terms.size == 1 or words_around_list(text) == ""
 
-  lines = text.lines()
   for truths in every_combination(names) {
-    expect is_met(lines, 0, truths) == reading.covers(case_for(found, truths))
+    expect list_covers(text, truths) == reading.covers(case_for(found, truths))
   }
 }
 

@@ -7,16 +7,19 @@ pub fn analyzed(text: Str) -> Analysis {
 }
 
 // A connecting word, and the condition that follows it.
-pub data Link { word: WordIndex, name: NameIndex }
+pub data Link { word: WordIndex, name: NameIndex, is_upper: Bool = false }
 pub type WordIndex = Int where 0 <= it < 3
 pub type NameIndex = Int where 0 <= it < 8
 pub type Links = List<Link> where it.size <= 7
 
 pub const words = ["and", "or", "unless"]
 
-// The conditions are named c0 to c7, and the first is always c0.
+// The conditions are named c0 to c7, and the first is always c0. C0 is the same condition as c0.
 pub fn chain(links: [Link]) -> Text {
-  "[c0]" + links.map(link => " {words[link.word]} [c{link.name}]").join("")
+  "[c0]"
+    + links
+      .map(link => " {words[link.word]} [{if link.is_upper { "C" } else { "c" }}{link.name}]")
+      .join("")
 }
 
 // Every choice of this many connecting words, between conditions that all differ.
@@ -36,7 +39,9 @@ pub fn case_for(found: Analysis, truths: [Bool]) -> u8 {
   case
 }
 
-pub fn name_index(name: Str) -> Int { name.trim_prefix("c").to_int() else panic("it isn't cN") }
+pub fn name_index(name: Str) -> Int {
+  name.lower_ascii().trim_prefix("c").to_int() else panic("it isn't cN")
+}
 
 pub fn every_combination(size: Size) -> List<List<Bool>> {
   if size == 0 { return [[]] }
