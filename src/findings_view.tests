@@ -1,0 +1,92 @@
+// These tests draw a sentence and some keys, and judge the screen by its words alone.
+import extra/tui
+import ./app { App }
+import ./document { Document }
+import ./reader { bracketed, reading_covers }
+import ./samples { Link, Links, chain, every_chain, every_combination, name_index }
+import ./view
+
+// The narrowest of these wraps a long reading.
+type Columns = Int where 60 <= it <= 160
+
+data Editor { app: App, session: ui.Session }
+
+fn Editor.new(text: Str, columns: Columns) -> Editor {
+  Editor { app: App(Frozen.of(Document(text))), session: ui.Session.new((columns, 40)) }
+}
+
+// Returns the screen after the keys are typed.
+fn Editor.press(edit self, keys: Str) -> tui.Frame {
+  @session.send_keys(keys)
+  @session.render((edit provider) => with ui.View = edit provider { view.show(edit @app) })
+}
+
+// Undoes any wrapping, and drops the borders at each side.
+fn unwrapped(text: Str) -> Text { text.replace("│", " ").words().list().join(" ") }
+
+fn between(text: Str, start: Str, end: Str) -> Str {
+  (text.cut_text(start).1 else panic("{start} is missing")).cut_text(end).0
+}
+
+// Returns the words of a reading such as "2. [c0] or [c1]", which has to be the sentence's reading
+// with that number.
+fn reading_in(numbered: Str, written: Str) -> Str {
+  (number, some(words)) = numbered.cut_text(". ") else panic("it has no number")
+  found = samples.analyzed(written)
+  expect words == found.parenthesized(found.readings[(number.to_int() else 0) - 1])
+  expect words.replace("(", "").replace(")", "") == written
+  words
+}
+
+fn names_in(conditions: Str) -> List<Int> { bracketed(conditions).map(name => name_index(name)) }
+
+fn check_example(frame: tui.Frame, written: Str) {
+  screen = unwrapped(frame.text())
+  expect screen.contains("A case where it matters") == (samples.analyzed(written).readings.size > 1)
+  if not screen.contains("A case where it matters") { return }
+
+  // Each of the sentence's conditions is given once, as true or as false.
+  true_names = names_in(between(screen, "True: ", " False: "))
+  false_names = names_in(between(screen, " False: ", " Covered by "))
+  expect (true_names + false_names).sorted() == Set.of(names_in(written)).keys().sorted()
+
+  covering = reading_in(between(screen, " Covered by ", " Excluded by "), written)
+  excluding = reading_in(between(screen, " Excluded by ", " ╰"), written)
+  shown = List.filled_by(8, name => true_names.has(name))
+  expect reading_covers(covering, shown) and not reading_covers(excluding, shown)
+
+  for truths in every_combination(8) {
+    if truths.count(is_true => is_true) < true_names.size {
+      expect reading_covers(covering, truths) == reading_covers(excluding, truths)
+    }
+  }
+}
+
+fn check_each_screen(links: [Link], columns: Columns) {
+  written = chain(links)
+  var editor = Editor("We cover {written}.", columns)
+  check_example(editor.press(""), written)
+  check_example(editor.press("\r"), written)
+
+  editor = Editor("", columns)
+  check_example(editor.press("a\x1b[200~We cover {written}.\x1b[201~"), written)
+}
+
+test "the case on each screen separates its two readings, with the fewest true conditions" (
+  links: Links,
+  columns: Columns,
+) {
+  check_each_screen(links, columns)
+}
+
+test "so does the case for every short sentence" {
+  for links in every_chain(each(2..=3)) { check_each_screen(links, 80) }
+}
+
+test "a case with no false conditions says so" {
+  var editor = Editor("[a] unless [b] unless [c]", 80)
+  expect unwrapped(editor.press("").text()).contains("True: [a], [c] False: [b] Covered by 1.")
+
+  editor = Editor("[a] unless [a] unless [a]", 80)
+  expect unwrapped(editor.press("").text()).contains("True: [a] False: nothing Covered by 1.")
+}
