@@ -2,7 +2,7 @@
 import extra/tui
 import ./app { App }
 import ./document { Document }
-import ./reader { bracketed, reading_covers }
+import ./reader { bracketed, list_covers, reading_covers }
 import ./samples { Link, Links, chain, every_chain, every_combination, name_index }
 import ./view
 
@@ -12,7 +12,9 @@ type Columns = Int where 60 <= it <= 160
 data Editor { app: App, session: ui.Session }
 
 fn Editor.new(text: Str, columns: Columns) -> Editor {
-  Editor { app: App(Frozen.of(Document(text))), session: ui.Session.new((columns, 40)) }
+  // With this theme, `highlighted_text` finds the selection even after Tab has left its list.
+  theme = ui.Theme { inactive_selection: Style { reverse: true } }
+  Editor { app: App(Frozen.of(Document(text))), session: ui.Session.new((columns, 40), theme) }
 }
 
 // Returns the screen after the keys are typed.
@@ -89,4 +91,76 @@ test "a case with no false conditions says so" {
 
   editor = Editor("[a] unless [a] unless [a]", 80)
   expect unwrapped(editor.press("").text()).contains("True: [a] False: nothing Covered by 1.")
+}
+
+table Key   | bytes: Str {
+  up        | "\x1b[A"
+  down      | "\x1b[B"
+  right     | "\x1b[C"
+  left      | "\x1b[D"
+  home      | "\x1b[H"
+  end       | "\x1b[F"
+  page_up   | "\x1b[5~"
+  page_down | "\x1b[6~"
+  tab       | "\t"
+}
+
+type Keys = List<Key> where it.size <= 12
+
+// Presses the keys while choosing a reading, and then Enter. The sentence is between two others.
+fn check_choice(links: [Link], columns: Columns, keys: [Key]) {
+  written = chain(links)
+  (above, below) = ("[x] or [y].\n\nWe cover", "\n\n[x] or [y] and [z].\n")
+  text = "{above} {written}.{below}"
+  var editor = Editor(text, columns), hurried = Editor(text, columns)
+  editor.app.selected = 1
+  hurried.app.selected = 1
+
+  var frame = editor.press("\r")
+  for key in keys {
+    frame = editor.press(key.bytes)
+    check_example(frame, written)
+  }
+
+  // The example, if there is one, is about the highlighted reading.
+  highlighted = unwrapped(ui.highlighted_text(frame))
+  screen = unwrapped(frame.text())
+  expect screen.contains(" by {highlighted} ") == screen.contains("A case where it matters")
+
+  _ = editor.press("\r")
+  saved = editor.app.document.text
+  list = saved.strip_prefix("{above}:\n")?.strip_suffix(below) else panic("other wording changed")
+  chosen = reading_in(highlighted, written)
+  expect bracketed(list) == bracketed(written)
+  for truths in every_combination(8) {
+    expect list_covers(list, truths) == reading_covers(chosen, truths)
+  }
+
+  // The preview showed that list.
+  previewed = frame.text().lines().filter_map(row => row.cut_text("││").1).join(" ")
+  expect unwrapped(previewed.replace("┃", "")) == unwrapped("We cover: {list}")
+
+  // It's the same if the keys all arrive before the screen is drawn.
+  _ = hurried.press("\r" + keys.map(key => key.bytes).join("") + "\r")
+  expect hurried.app.document.text == saved
+}
+
+// A lone condition can't be rewritten.
+type Joined = List<Link> where 1 <= it.size <= 7
+
+test "Enter saves the reading that's highlighted" (links: Joined, columns: Columns, keys: Keys) {
+  check_choice(links, columns, keys)
+}
+
+test "so it does for each reading of each short sentence" {
+  for links in every_chain(each(1..=3)) {
+    for steps in 0..samples.analyzed(chain(links)).readings.size {
+      check_choice(links, 80, List.filled(steps, Key.down))
+    }
+  }
+}
+
+test "so it does far down the longest list of readings" {
+  links = List.filled_by(7, at => Link { word: 2, name: at + 1 })
+  check_choice(links, 80, each([Key.end, :up], [Key.page_down, :page_down, :left, :tab, :down]))
 }
