@@ -1,6 +1,8 @@
 // Works out a sentence's readings.
 import unicode
-import ./grouping { Connective, Grouping, Term, all_groupings, is_covered, max_conditions, spells }
+import ./grouping {
+  Case, Connective, Grouping, Term, all_groupings, holds, is_covered, max_conditions, spells,
+}
 import ./readings { Example, agree, all_differ, distinct_readings, separating_example }
 import ./sentence { Sentence }
 
@@ -11,6 +13,11 @@ pub type Analysis {
 }
   claim @terms.size == @sentence.conditions.size
   claim every position, term in @terms { term.position == position }
+
+  // Each term stands for a mention of its condition that stands for itself.
+  claim every term in @terms {
+    term.condition <= term.position and @terms[term.condition].condition == term.condition
+  }
 
   // Each reading is a grouping of the sentence, and each grouping means the same as just one.
   claim every reading in @readings { spells(reading, @terms, @sentence.connectives) }
@@ -25,6 +32,17 @@ pub type Analysis {
 pub fn analyze(written: Sentence) -> Analysis? {
   claim (result is none) == (written.conditions.size > 8)
   claim if result is some(analysis) { analysis.sentence == written }
+
+  // Two mentions are one condition just if their wordings have the same key.
+  claim if result is some(analysis) {
+    every a in analysis.terms {
+      every b in analysis.terms {
+        (a.condition == b.condition)
+          == (condition_key(written.conditions[a.position])
+            == condition_key(written.conditions[b.position]))
+      }
+    }
+  }
 
   if written.conditions.size > max_conditions { return none }
 
@@ -68,6 +86,20 @@ pub fn Analysis.example(self, a: Size, b: Size) -> Example {
   // So the panic below can't happen.
   prove found is not none
   found else panic("no two readings agree")
+}
+
+// The conditions that are true in a case, or those that are false, each by its first mention.
+pub fn Analysis.conditions_in(self, case: Case, truth: Bool) -> List<Term> {
+  // Each condition is on the side that the readings take it to be on, and not on the other.
+  claim every term in @terms {
+    result.has(@terms[term.condition]) == (holds(case, term.condition) == truth)
+  }
+
+  // Nothing else is listed, and nothing is listed twice.
+  claim every term in result { @terms.has(term) and term.position == term.condition }
+  claim every i in 1..result.size { result[i - 1].position < result[i].position }
+
+  @terms.filter(term => term.position == term.condition and holds(case, term.condition) == truth)
 }
 
 // Writes a reading with parentheses, as in "([flood] or [storm]) and [occupied]".

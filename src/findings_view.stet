@@ -3,7 +3,7 @@ import extra/term_ui as ui
 import extra/tui { Run, Style }
 import ./analysis { Analysis }
 import ./clause { Clause, Obstacle }
-import ./grouping { holds, max_conditions }
+import ./grouping { max_conditions }
 import ./readings { Example }
 
 pub const good = Style { color: :green }
@@ -131,10 +131,7 @@ fn captioned(caption: Str, style: Style, content: fn()) {
 }
 
 fn conditions(found: Analysis, example: Example, truth: Bool) {
-  wordings = found.terms
-    .filter(
-      term => term.position == term.condition and holds(example.case, term.condition) == truth
-    )
+  wordings = found.conditions_in(example.case, truth)
     .map(term => "[{found.sentence.conditions[term.position]}]")
   ui.text(if wordings.is_empty() { "nothing" } else { wordings.join(", ") }, width: :fill)
 }
