@@ -1,9 +1,10 @@
 // Works out a sentence's readings.
 import unicode
 import ./grouping {
-  Case, Connective, Grouping, Term, all_groupings, holds, is_covered, max_conditions, spells,
+  Case, Connective, Grouping, Position, Term, all_groupings, holds, is_covered, max_conditions,
+  spells, terms_of,
 }
-import ./readings { Example, agree, all_differ, distinct_readings, separating_example }
+import ./readings { Example, agree, all_differ, distinct_readings, separates, separating_example }
 import ./sentence { Sentence }
 
 pub type Analysis {
@@ -81,11 +82,27 @@ pub fn Analysis.example(self, a: Size, b: Size) -> Example {
     and is_covered(@readings[result.covered_by], result.case)
     and not is_covered(@readings[result.excluded_by], result.case)
 
+  // No case that separates them has fewer of the sentence's conditions true.
+  claim every case: Case {
+    if separates(case, @readings[a], @readings[b]) {
+      true_count(@terms, result.case) <= true_count(@terms, case)
+    }
+  } by {
+    unused_bits_are_ignored(self, a, case)
+    unused_bits_are_ignored(self, b, case)
+    prove without_unused_bits(@terms, result.case).count_ones() <= result.case.count_ones()
+  }
+
   found = separating_example(@readings, a, b)
 
   // So the panic below can't happen.
   prove found is not none
   found else panic("no two readings agree")
+}
+
+// A condition counts once, however often it's mentioned.
+pub spec fn true_count(terms: [Term], case: Case) -> Int {
+  terms.count(term => term.position == term.condition and holds(case, term.condition))
 }
 
 // The conditions that are true in a case, or those that are false, each by its first mention.
@@ -98,6 +115,7 @@ pub fn Analysis.conditions_in(self, case: Case, truth: Bool) -> List<Term> {
   // Nothing else is listed, and nothing is listed twice.
   claim every term in result { @terms.has(term) and term.position == term.condition }
   claim every i in 1..result.size { result[i - 1].position < result[i].position }
+  claim if truth { result.size == true_count(@terms, case) }
 
   @terms.filter(term => term.position == term.condition and holds(case, term.condition) == truth)
 }
@@ -115,4 +133,42 @@ pub fn Analysis.parenthesized(self, reading: Grouping) -> Text {
 fn Analysis.operand(self, side: Grouping, outer: Connective) -> Text {
   needs_parentheses = side is :join(_, inner, _) and (inner != outer or inner is :unless)
   if needs_parentheses { "({@parenthesized(side)})" } else { @parenthesized(side) }
+}
+
+// The search for an example counts a Case's bits, and some of those stand for no condition of the
+// sentence. Clearing them leaves a bit for each true condition, and changes no reading's answer.
+spec fn without_unused_bits(terms: [Term], case: Case) -> Case {
+  require every position, term in terms { term.position == position }
+
+  claim result.count_ones() == true_count(terms, case)
+  claim (result & case) == result
+  claim every bit: Position {
+    holds(result, bit) == (bit < terms.size and terms[bit].condition == bit and holds(case, bit))
+  }
+
+  last = terms.last() else return 0
+  earlier = without_unused_bits(terms[..terms.size - 1], case)
+  if last.position == last.condition and holds(case, last.condition) {
+    earlier | (u8(1) << last.position)
+  } else {
+    earlier
+  }
+}
+
+proof fn unused_bits_are_ignored(found: Analysis, index: Size, case: Case) {
+  require index < found.readings.size
+  claim is_covered(found.readings[index], without_unused_bits(found.terms, case))
+    == is_covered(found.readings[index], case)
+
+  only_its_terms_matter(found.readings[index], without_unused_bits(found.terms, case), case)
+}
+
+proof fn only_its_terms_matter(reading: Grouping, a: Case, b: Case) {
+  require every term in terms_of(reading) { holds(a, term.condition) == holds(b, term.condition) }
+  claim is_covered(reading, a) == is_covered(reading, b)
+
+  if reading is :join(left, _, right) {
+    only_its_terms_matter(left, a, b)
+    only_its_terms_matter(right, a, b)
+  }
 }

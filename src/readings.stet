@@ -7,6 +7,10 @@ pub spec fn agree(a: Grouping, b: Grouping) -> Bool {
   every case: Case { is_covered(a, case) == is_covered(b, case) }
 }
 
+pub spec fn separates(case: Case, a: Grouping, b: Grouping) -> Bool {
+  is_covered(a, case) != is_covered(b, case)
+}
+
 // Keeps the first grouping that has each meaning.
 pub fn distinct_readings(groupings: [Grouping]) -> List<Grouping> {
   claim every reading in result { groupings.has(reading) }
@@ -61,6 +65,14 @@ pub fn separating_example(readings: [Grouping], a: Size, b: Size) -> Example? {
     [(a, b), (b, a)].has((example.covered_by, example.excluded_by))
       and is_covered(readings[example.covered_by], example.case)
       and not is_covered(readings[example.excluded_by], example.case)
+  }
+
+  claim if result is some(example) {
+    every case: Case {
+      if separates(case, readings[a], readings[b]) {
+        example.case.count_ones() <= case.count_ones()
+      }
+    }
   }
 
   disputed = List
