@@ -1,5 +1,6 @@
 // The reading that the user is considering, and the rival that it's compared with.
 import ./analysis { Analysis }
+import ./grouping { is_covered }
 import ./list_text
 import ./readings { Example }
 
@@ -23,6 +24,8 @@ pub fn Choice.new(take found: Analysis, margin: Str = "") -> Choice {
 pub fn Choice.select(edit self, reading: Size) {
   require reading < @found.readings.size
 
+  claim @reading == reading and @found == old @found
+
   if reading == @rival { @rival = @reading }
   @reading = reading
 }
@@ -30,6 +33,9 @@ pub fn Choice.select(edit self, reading: Size) {
 pub type Direction = previous | next
 
 pub fn Choice.move_rival(edit self, direction: Direction) {
+  // Comparing with another reading never changes the one that would be saved.
+  claim @reading == old @reading and @found == old @found
+
   count = @found.readings.size
   step = if direction is :next { 1 } else { count - 1 }
   @rival = (@rival + step) % count
@@ -38,6 +44,13 @@ pub fn Choice.move_rival(edit self, direction: Direction) {
 
 // This is none if the sentence has only one reading.
 pub fn Choice.example(self) -> Example? {
+  claim (result is none) == (@found.readings.size <= 1)
+  claim if result is some(example) {
+    [(@reading, @rival), (@rival, @reading)].has((example.covered_by, example.excluded_by))
+      and is_covered(@found.readings[example.covered_by], example.case)
+      and not is_covered(@found.readings[example.excluded_by], example.case)
+  }
+
   if @found.readings.size > 1 { @found.example(@reading, @rival) } else { none }
 }
 
