@@ -1,3 +1,5 @@
+import ./pages { Page }
+
 const list = "- all of these:\n  - [x]"
 
 expect Document("").adding("[a]").text == "[a]\n"
@@ -72,48 +74,20 @@ test "a last line with no line ending is removed or kept as it is" {
   expect Document("[a]. \r\n" + each("", "\n") + "  [b]. ").removing(index).text == expected
 }
 
-type Pick = Int where 0 <= it < 4
-const margins = ["", "  ", "\t", "\u{a0} "]
-const endings = ["\n", "\r\n", "  \n", " \r\n"]
-
-data BlankLine { margin: Pick, ending: Pick }
-data Wording { words: Pick, space_after: Pick }
-type Wordings = List<Wording> where 1 <= it.size <= 3
-
-// Whole lines, in which each clause starts on the line where the one before it ends.
-data Block { margin: Pick, clauses: Wordings, ending: Pick, below: List<BlankLine> }
-data Page { has_mark: Bool, top: List<BlankLine>, blocks: List<Block> }
-
-fn blank_text(lines: [BlankLine]) -> Text {
-  lines.map(line => margins[line.margin] + endings[line.ending]).join("")
-}
-
-fn Block.written(self) -> Text {
-  wordings = ["We pay [a].", "2. We pay [b] \r\n\tor [c].", "Title\n  É [d].", "[e] [f]!"]
-  run = @clauses.map(drawn => wordings[drawn.words] + [" ", "  ", "\t", " \t"][drawn.space_after])
-  margins[@margin] + run.join("").trim_end() + endings[@ending] + blank_text(@below)
-}
-
-fn Page.written(self) -> Text {
-  (if @has_mark { "\u{feff}" } else { "" })
-    + blank_text(@top)
-    + @blocks.map(block => block.written()).join("")
-}
-
-fn Page.without(take self, block: Size, position: Size) -> Page {
-  edit clauses = @blocks[block].clauses
+fn without(take page: Page, block: Size, position: Size) -> Page {
+  edit clauses = page.blocks[block].clauses
   if clauses.size > 1 {
     _ = clauses.remove(position)
-    return self
+    return page
   }
 
   // Blank lines go below the first clause, above the last, and otherwise on the side with fewer.
-  below = @blocks.remove(block).below
-  if block > 0 and (block == @blocks.size or below.size > @blocks[block - 1].below.size) {
-    @blocks[block - 1].below = below
+  below = page.blocks.remove(block).below
+  if block > 0 and (block == page.blocks.size or below.size > page.blocks[block - 1].below.size) {
+    page.blocks[block - 1].below = below
   }
 
-  self
+  page
 }
 
 test "removing a clause keeps every byte of the wording around it" (page: Page) {
@@ -121,7 +95,7 @@ test "removing a clause keeps every byte of the wording around it" (page: Page) 
   var index: Size = 0
   for block, lines in page.blocks {
     for position in 0..lines.clauses.size {
-      expect whole.removing(index).text == page.without(block, position).written()
+      expect whole.removing(index).text == without(page, block, position).written()
       index += 1
     }
   }

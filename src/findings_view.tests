@@ -1,27 +1,8 @@
 // These tests draw a sentence and some keys, and judge the screen by its words alone.
 import extra/tui
-import ./app { App }
-import ./document { Document }
+import ./editor { Columns, Editor }
 import ./reader { bracketed, list_covers, reading_covers }
 import ./samples { Link, Links, chain, every_chain, every_combination, name_index }
-import ./view
-
-// The narrowest of these wraps a long reading.
-type Columns = Int where 60 <= it <= 160
-
-data Editor { app: App, session: ui.Session }
-
-fn Editor.new(text: Str, columns: Columns) -> Editor {
-  // With this theme, `highlighted_text` finds the selection even after Tab has left its list.
-  theme = ui.Theme { inactive_selection: Style { reverse: true } }
-  Editor { app: App(Frozen.of(Document(text))), session: ui.Session.new((columns, 40), theme) }
-}
-
-// Returns the screen after the keys are typed.
-fn Editor.press(edit self, keys: Str) -> tui.Frame {
-  @session.send_keys(keys)
-  @session.render((edit provider) => with ui.View = edit provider { view.show(edit @app) })
-}
 
 // Undoes any wrapping, and drops the borders at each side.
 fn unwrapped(text: Str) -> Text { text.replace("│", " ").words().list().join(" ") }
@@ -66,12 +47,12 @@ fn check_example(frame: tui.Frame, written: Str) {
 
 fn check_each_screen(links: [Link], columns: Columns) {
   written = chain(links)
-  var editor = Editor("We cover {written}.", columns)
-  check_example(editor.press(""), written)
-  check_example(editor.press("\r"), written)
+  var user = Editor("We cover {written}.", columns)
+  check_example(user.press(""), written)
+  check_example(user.press("\r"), written)
 
-  editor = Editor("", columns)
-  check_example(editor.press("a\x1b[200~We cover {written}.\x1b[201~"), written)
+  user = Editor("", columns)
+  check_example(user.press("a\x1b[200~We cover {written}.\x1b[201~"), written)
 }
 
 test "the case on each screen separates its two readings, with the fewest true conditions" (
@@ -86,11 +67,11 @@ test "so does the case for every short sentence" {
 }
 
 test "a case with no false conditions says so" {
-  var editor = Editor("[a] unless [b] unless [c]", 80)
-  expect unwrapped(editor.press("").text()).contains("True: [a], [c] False: [b] Covered by 1.")
+  var user = Editor("[a] unless [b] unless [c]", 80)
+  expect unwrapped(user.press("").text()).contains("True: [a], [c] False: [b] Covered by 1.")
 
-  editor = Editor("[a] unless [a] unless [a]", 80)
-  expect unwrapped(editor.press("").text()).contains("True: [a] False: nothing Covered by 1.")
+  user = Editor("[a] unless [a] unless [a]", 80)
+  expect unwrapped(user.press("").text()).contains("True: [a] False: nothing Covered by 1.")
 }
 
 table Key   | bytes: Str {
@@ -112,13 +93,13 @@ fn check_choice(links: [Link], columns: Columns, keys: [Key]) {
   written = chain(links)
   (above, below) = ("[x] or [y].\n\nWe cover", "\n\n[x] or [y] and [z].\n")
   text = "{above} {written}.{below}"
-  var editor = Editor(text, columns), hurried = Editor(text, columns)
-  editor.app.selected = 1
+  var user = Editor(text, columns), hurried = Editor(text, columns)
+  user.app.selected = 1
   hurried.app.selected = 1
 
-  var frame = editor.press("\r")
+  var frame = user.press("\r")
   for key in keys {
-    frame = editor.press(key.bytes)
+    frame = user.press(key.bytes)
     check_example(frame, written)
   }
 
@@ -127,8 +108,8 @@ fn check_choice(links: [Link], columns: Columns, keys: [Key]) {
   screen = unwrapped(frame.text())
   expect screen.contains(" by {highlighted} ") == screen.contains("A case where it matters")
 
-  _ = editor.press("\r")
-  saved = editor.app.document.text
+  _ = user.press("\r")
+  saved = user.app.document.text
   list = saved.strip_prefix("{above}:\n")?.strip_suffix(below) else panic("other wording changed")
   chosen = reading_in(highlighted, written)
   expect bracketed(list) == bracketed(written)
