@@ -3,7 +3,7 @@
 import unicode
 import ./clause { Clause }
 import ./list_text
-import ./splitting { Span, clause_spans }
+import ./splitting { Span, byte_order_mark, clause_spans }
 
 pub type Document {
   pub readonly text: Text,
@@ -25,7 +25,10 @@ pub fn Document.new(text: Str, known: [Frozen<Clause>] = []) -> Document {
 
 // Adds the wording as a last paragraph.
 pub fn Document.adding(self, wording: Str) -> Document {
-  breaks_needed = if @spans.is_empty() { 0 } else { max(2 - @gap(@spans.size).count("\n"), 0) }
+  // A last line that has only spaces is ended too, or they would indent the wording.
+  is_at_line_start = @text == "" or @text == byte_order_mark or @text.ends_with("\n")
+  paragraph_breaks = if @spans.is_empty() { 0 } else { 2 - @gap(@spans.size).count("\n") }
+  breaks_needed = max(paragraph_breaks, if is_at_line_start { 0 } else { 1 })
   @splicing(
     Span { start: @text.size, end: @text.size },
     "\n".repeat(breaks_needed) + wording + "\n",

@@ -5,7 +5,7 @@ import ./list_text
 
 pub data Span { start: Size, end: Size }
 
-const byte_order_mark = "\u{feff}"
+pub const byte_order_mark = "\u{feff}"
 
 // A paragraph that has a list is one clause, and any other has a clause for each sentence.
 pub fn clause_spans(text: Str) -> List<Span> {
