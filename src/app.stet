@@ -3,14 +3,27 @@ import unicode
 import ./choice { Choice }
 import ./clause { Clause }
 import ./document { Document }
+import ./line_endings
 
 pub type Mode = browsing | choosing(Choice) | writing(Draft) | deleting
 
-// Wording that's being typed. `checked` is its analysis, as of the last call of `check`.
-pub type Draft { pub text: Text, pub readonly is_new: Bool, checked: Frozen<Document> }
+// Wording that's being typed. As of the last call of `check`, `checked` is its analysis, and
+// `written` is the same wording with the line endings that it would have in the file.
+pub type Draft {
+  pub text: Text,
+  pub readonly is_new: Bool,
+  checked: Frozen<Document>,
+  written: Text,
+  line_break: Text,
+}
 
+// Call this after each key. One key changes one stretch of the text, so the lines on each side of
+// that are known to be the same lines, and keep their endings.
 pub fn Draft.check(edit self) {
-  if @text != @checked.text { @checked = Frozen.of(Document(@text, @checked.clauses)) }
+  if @text == @checked.text { return }
+
+  @checked = Frozen.of(Document(@text, @checked.clauses))
+  @written = line_endings.restore(@text, @written, @line_break)
 }
 
 // A draft may have several sentences, and there's room to show one.
@@ -59,13 +72,25 @@ pub fn App.rewrite(edit self) {
 }
 
 pub fn App.start_adding(edit self) {
-  @mode = :writing(Draft { text: "", is_new: true, checked: Frozen.of(Document("")) })
+  @mode = :writing(Draft {
+    text: "",
+    is_new: true,
+    checked: Frozen.of(Document("")),
+    written: "",
+    line_break: @document.line_break(),
+  })
 }
 
 pub fn App.start_editing(edit self) {
   original = @selected_clause() else return
   checked = Frozen.of(Document(original.text, [original]))
-  @mode = :writing(Draft { text: original.text, is_new: false, checked })
+  @mode = :writing(Draft {
+    text: original.text,
+    is_new: false,
+    checked,
+    written: @document.written(@selected),
+    line_break: @document.line_break(),
+  })
 }
 
 // The wording in the draft, unless it's blank or is just what the document has already.
@@ -77,13 +102,17 @@ pub fn App.new_wording(self) -> Text? {
 }
 
 pub fn App.finish_writing(edit self) {
+  :writing(draft) = edit @mode else return
+  draft.check()
+  (is_new, written) = (draft.is_new, copy draft.written)
+
   if @new_wording() is some(wording) {
-    if @mode is :writing(draft) and draft.is_new {
+    if is_new {
       first_added = @document.clauses.size
       @change_to(@document.adding(wording))
       @selected = first_added
     } else {
-      @change_to(@document.replacing(@selected, wording))
+      @change_to(@document.editing(@selected, written.trim_end()))
     }
   }
 

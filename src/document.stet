@@ -2,6 +2,7 @@
 // stays as it was written.
 import unicode
 import ./clause { Clause }
+import ./line_endings
 import ./list_text
 import ./splitting { Span, byte_order_mark, clause_spans }
 
@@ -35,16 +36,38 @@ pub fn Document.adding(self, wording: Str) -> Document {
   )
 }
 
+// Replaces a clause and its margin with wording whose lines end in LF.
 pub fn Document.replacing(self, index: Size, wording: Str) -> Document {
   require index < @clauses.size
 
-  var span = @spans[index]
-  var above = copy @text[..span.start], below = copy @text[span.end..]
+  original = @margin(index) + @written(index)
+  @placing(index, line_endings.restore(wording, original, @line_break()))
+}
 
-  // A list needs a paragraph of its own, or the sentences beside it would become part of it. Its
-  // wording includes the indentation of its first line.
+// Replaces a clause with an edited copy of `written(index)`.
+pub fn Document.editing(self, index: Size, edited: Str) -> Document {
+  require index < @clauses.size
+
+  margin = if list_text.has_list(edited) { "" } else { @margin(index) }
+  @placing(index, margin + edited)
+}
+
+// A clause's text, with the line endings that it has in the file.
+pub fn Document.written(self, index: Size) -> Str {
+  require index < @clauses.size
+
+  @text[@spans[index].start..@spans[index].end]
+}
+
+// Puts `wording`, byte for byte, in place of a clause and its margin.
+fn Document.placing(self, index: Size, wording: Str) -> Document {
+  require index < @clauses.size
+
+  span = @spans[index]
+  var above = copy @text[..span.start - @margin(index).size], below = copy @text[span.end..]
+
+  // A list needs a paragraph of its own, or the sentences beside it would become part of it.
   if list_text.has_list(wording) {
-    span.start -= @margin(index).size
     if index > 0 and @gap(index).count("\n") < 2 {
       above = @text[..@spans[index - 1].end] + @paragraph_break(@gap(index))
     }
@@ -56,7 +79,7 @@ pub fn Document.replacing(self, index: Size, wording: Str) -> Document {
     }
   }
 
-  Document(above + @with_line_breaks(wording, @text[span.start..span.end]) + below, @clauses)
+  Document(above + wording + below, @clauses)
 }
 
 // The indentation of a clause that starts a line, unless that's part of its text, as it is for the
@@ -109,23 +132,7 @@ fn Document.paragraph_break(self, gap: Str) -> Text {
   "{spaces}\n{@line_break()}"
 }
 
-// New lines end as the file's do. A file may mix LF and CR LF, so the lines at each end of
-// `wording` that it shares with `original` keep the endings that they have there.
-fn Document.with_line_breaks(self, wording: Str, original: Str) -> Text {
-  plain = original.replace("\r\n", "\n")
-  head = wording.common_prefix(plain)
-  tail = wording[head.size..].common_suffix(plain[head.size..])
-  changed = wording[head.size..wording.size - tail.size].replace("\n", @line_break())
-
-  lines = original.split_inclusive('\n').filter(line => line.ends_with("\n"))
-  head_returns = lines.first_items(head.count("\n")).count(line => line.ends_with("\r\n"))
-  tail_returns = lines.last_items(tail.count("\n")).count(line => line.ends_with("\r\n"))
-  original.first_bytes(head.size + head_returns)
-    + changed
-    + original.last_bytes(tail.size + tail_returns)
-}
-
-fn Document.line_break(self) -> Str {
+pub fn Document.line_break(self) -> Str {
   if @text.contains("\r\n") { "\r\n" } else { "\n" }
 }
 

@@ -1,7 +1,8 @@
 // What `a` and `e` leave in the file, for drawn files and drawn keys.
+import unicode
 import ./document { Document }
 import ./editor { Editor }
-import ./pages { Page, Pick, margins }
+import ./pages { Page, Pick, endings, margins }
 
 fn line_break_of(text: Str) -> Str {
   if text.contains("\r\n") { "\r\n" } else { "\n" }
@@ -56,4 +57,103 @@ test "a list that's added below a last line of spaces isn't indented by them" {
   _ = user.press("a{new_wordings[3]}\r")
   expect user.app.document.text == "[a]\n\n    \n{new_wordings[3]}\n"
   expect user.app.selected_clause()?.finding is :list
+}
+
+data Line { margin: Pick, words: Pick, ending: Pick }
+
+fn Line.written(self) -> Text {
+  margins[@margin] + ["Title", "É\tx;", "- see the note", "\u{1}x"][@words] + endings[@ending]
+}
+
+// What stands between the edited clause and the rest of the file, on one side.
+type Neighbour = on_its_line | on_another_line | in_another_paragraph
+
+// A file in which one clause is edited. That has `lines`, and then a sentence or a list.
+data Target {
+  above: Page,
+  before: Neighbour,
+  margin: Pick,
+  lines: List<Line>,
+  is_list: Bool,
+  ending: Pick,
+  after: Neighbour,
+  below: Page,
+}
+
+// Returns the text above the clause, the clause and the text below it.
+fn Target.parts(self) -> (Text, Text, Text) {
+  (margin, ending) = (margins[@margin], endings[@ending])
+  lines = "Terms{ending}" + @lines.map(line => line.written()).join("")
+  wording = lines
+    + if @is_list { "- all of these:\n  - [a]{ending}  - [b]" } else { "We cover [a]." }
+
+  (above, indentation): (Text, Str) = match if @is_list { :in_another_paragraph } else { @before } {
+    :on_its_line => ("We pay [x]. {margin}", "")
+    :on_another_line => ("We pay [x].{ending}{margin}", "")
+    :in_another_paragraph => ("\n", margin)
+  }
+
+  below: Text = match if @is_list { :in_another_paragraph } else { @after } {
+    :on_its_line => "  We pay [y].{ending}"
+    :on_another_line => "{ending}{margin}We pay [y].{ending}"
+    :in_another_paragraph => "{ending}\n"
+  }
+
+  rest = Page { ..@below, has_mark: false }
+  (@above.written() + above, indentation + wording, below + rest.written())
+}
+
+type Action = letter | space | line_break | backspace
+data Stroke { place: u8, action: Action }
+type Strokes = List<Stroke> where it.size <= 12
+
+// A model of a draft: a list of characters, in which a line's ending counts as one.
+fn characters_of(text: Str) -> List<Text> { unicode.graphemes(text).map(one => copy one) }
+
+// Among line breaks that are next to each other, it's the last that comes or goes.
+fn skip_line_breaks(characters: [Text], from: Int) -> Int {
+  from
+    + (characters[from..].find_where(one => not one.ends_with("\n")) else (characters.size - from))
+}
+
+test "e changes just the characters that are typed or erased" (target: Target, strokes: Strokes) {
+  (above, original, below) = target.parts()
+  text = above + original + below
+  var user = Editor(text)
+  user.app.selected = wordings_in(above).size
+  _ = user.press("e")
+
+  var characters = characters_of(original), cursor = characters.size
+  for stroke in strokes {
+    place = stroke.place % (characters.size + 1)
+    keys = "\x1b[D".repeat(max(cursor - place, 0)) + "\x1b[C".repeat(max(place - cursor, 0))
+    _ = user.press(keys + ["é", " ", "\n", "\x7f"][Int(stroke.action)])
+
+    cursor = if stroke.action is :backspace { max(place - 1, 0) } else { place + 1 }
+    match stroke.action {
+      :letter => characters.insert(place, "é")
+      :space => characters.insert(place, " ")
+      :line_break => characters.insert(skip_line_breaks(characters, place), line_break_of(text))
+      :backspace => if place > 0 {
+        _ = characters.remove(max(skip_line_breaks(characters, cursor) - 1, cursor))
+      }
+    }
+  }
+
+  expect user.app.document.text == text
+  _ = user.press("\r")
+
+  typed = characters.join("")
+  is_unchanged = typed.replace("\r\n", "\n") == original.replace("\r\n", "\n")
+  expect user.app.document.text
+    == if is_unchanged { copy text } else { above + typed.trim_end() + below }
+
+  _ = user.press("u")
+  expect user.app.document.text == text
+}
+
+test "the lines between two changes keep their endings, in a file that mixes them" {
+  var user = Editor("a\nb\nc\r\n[d]\n")
+  _ = user.press("ex\x1b[A\x1b[A\x1b[Ay\r")
+  expect user.app.document.text == "ay\nb\nc\r\n[d]x\n"
 }
