@@ -48,7 +48,8 @@ pub fn Document.replacing(self, index: Size, wording: Str) -> Document {
 pub fn Document.editing(self, index: Size, edited: Str) -> Document {
   require index < @clauses.size
 
-  margin = if list_text.has_list(edited) { "" } else { @margin(index) }
+  // The draft had no margin, and one that was added to a list's first line would damage the list.
+  margin = if list_text.starts_with_list(edited) { "" } else { @margin(index) }
   @placing(index, margin + edited)
 }
 

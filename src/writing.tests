@@ -10,11 +10,13 @@ fn line_break_of(text: Str) -> Str {
 
 fn wordings_in(text: Str) -> List<Text> { Document(text).clauses.map(listed => listed.text) }
 
+const list = "- all of these:\n  - [p]\n  - [q]"
+
 const new_wordings = [
   "We cover [p] or [q] and [r].",
   "  or [p]",
   "We pay [p]. We pay\n  [q].\n\nÉ",
-  "- all of these:\n  - [p]\n  - [q]",
+  list,
 ]
 
 // How a file's last line ends.
@@ -54,8 +56,8 @@ test "a keeps every byte of the file, and adds just what was typed, as its own p
 
 test "a list that's added below a last line of spaces isn't indented by them" {
   var user = Editor("[a]\n\n    ")
-  _ = user.press("a{new_wordings[3]}\r")
-  expect user.app.document.text == "[a]\n\n    \n{new_wordings[3]}\n"
+  _ = user.press("a{list}\r")
+  expect user.app.document.text == "[a]\n\n    \n{list}\n"
   expect user.app.selected_clause()?.finding is :list
 }
 
@@ -156,4 +158,38 @@ test "the lines between two changes keep their endings, in a file that mixes the
   var user = Editor("a\nb\nc\r\n[d]\n")
   _ = user.press("ex\x1b[A\x1b[A\x1b[Ay\r")
   expect user.app.document.text == "ay\nb\nc\r\n[d]x\n"
+}
+
+test "an edit that adds a list keeps every line, and sets the clause apart" (drawn: Target) {
+  target = Target { ..drawn, is_list: false }
+  (above, original, below) = target.parts()
+  text = above + original + below
+  var user = Editor(text)
+  user.app.selected = wordings_in(above).size
+  _ = user.press("e\n{list}\r")
+
+  line_break = line_break_of(text)
+  (upper, margin): (Text, Str) = match target.before {
+    :on_its_line =>
+      (unicode.split_suffix_where(above, char => char.is_space()).0 + line_break.repeat(2), "")
+    :on_another_line =>
+      (above.trim_suffix(margins[target.margin]) + line_break, margins[target.margin])
+    :in_another_paragraph => (above, "")
+  }
+
+  lower: Text = match target.after {
+    :on_its_line => line_break.repeat(2) + below.trim_start()
+    :on_another_line => line_break.repeat(2) + below.trim_prefix(endings[target.ending])
+    :in_another_paragraph => below
+  }
+
+  added = "\n{list}".replace("\n", line_break)
+  expect user.app.document.text == upper + margin + original + added + lower
+}
+
+test "a clause that's edited into a list keeps the indentation of the words above that" {
+  (words, saved) = each(("4. We cover:\n", "  4. We cover:\n"), ("", ""))
+  var user = Editor("  3. We pay [a].\n  4. We cover [b].\n")
+  _ = user.press("\x1b[Be\x15{words}{list}\r")
+  expect user.app.document.text == "  3. We pay [a].\n\n{saved}{list}\n"
 }
