@@ -4,16 +4,19 @@ import unicode
 import ./clause { Clause }
 import ./line_endings
 import ./list_text
-import ./splitting { Span, byte_order_mark, clause_spans }
+import ./splitting { Span, are_in_order, byte_order_mark, clause_spans }
 
 pub type Document {
   pub readonly text: Text,
   pub readonly clauses: List<Frozen<Clause>>,
   spans: List<Span>,
 } where spans.size == clauses.size
+  claim are_in_order(@spans, @text.size)
 
 // Clauses that are also in `known` aren't analyzed again.
 pub fn Document.new(text: Str, known: [Frozen<Clause>] = []) -> Document {
+  claim result.text == text
+
   by_text = Map.of(known, clause => (clause.text[..], clause))
   spans = clause_spans(text)
   clauses = spans.map(span => {
@@ -26,6 +29,8 @@ pub fn Document.new(text: Str, known: [Frozen<Clause>] = []) -> Document {
 
 // Adds the wording as a last paragraph.
 pub fn Document.adding(self, wording: Str) -> Document {
+  claim @text.bytes.is_prefix_of(result.text.bytes)
+
   // A last line that has only spaces is ended too, or they would indent the wording.
   is_at_line_start = @text == "" or @text == byte_order_mark or @text.ends_with("\n")
   paragraph_breaks = if @spans.is_empty() { 0 } else { 2 - @gap(@spans.size).count("\n") }
@@ -36,9 +41,23 @@ pub fn Document.adding(self, wording: Str) -> Document {
   )
 }
 
+// Whether `changed` has every byte up to the end of the clause before this one, and then every byte
+// from the start of the clause after it.
+pub spec fn Document.keeps_other_clauses(self, index: Size, changed: [u8]) -> Bool {
+  require index < @clauses.size
+
+  above = @text.bytes[..if index == 0 { 0 } else { @spans[index - 1].end }]
+  below = @text.bytes[if index + 1 == @spans.size { @text.size } else { @spans[index + 1].start }..]
+  above.size + below.size <= changed.size
+    and changed[..above.size] == above
+    and changed[changed.size - below.size..] == below
+}
+
 // Replaces a clause and its margin with wording whose lines end in LF.
 pub fn Document.replacing(self, index: Size, wording: Str) -> Document {
   require index < @clauses.size
+
+  claim @keeps_other_clauses(index, result.text.bytes)
 
   original = @margin(index) + @written(index)
   @placing(index, line_endings.restore(wording, original, @line_break()))
@@ -47,6 +66,15 @@ pub fn Document.replacing(self, index: Size, wording: Str) -> Document {
 // Replaces a clause with an edited copy of `written(index)`.
 pub fn Document.editing(self, index: Size, edited: Str) -> Document {
   require index < @clauses.size
+
+  claim @keeps_other_clauses(index, result.text.bytes)
+
+  // Unless there's a list to set apart, the space around the clause stays as it was too.
+  claim if not list_text.starts_with_list(edited)
+      and not list_text.has_list(@margin(index) + edited) {
+    result.text.bytes
+      == @text.bytes[..@spans[index].start] + edited.bytes + @text.bytes[@spans[index].end..]
+  }
 
   // The draft had no margin, and one that was added to a list's first line would damage the list.
   margin = if list_text.starts_with_list(edited) { "" } else { @margin(index) }
@@ -63,6 +91,14 @@ pub fn Document.written(self, index: Size) -> Str {
 // Puts `wording`, byte for byte, in place of a clause and its margin.
 fn Document.placing(self, index: Size, wording: Str) -> Document {
   require index < @clauses.size
+
+  claim @keeps_other_clauses(index, result.text.bytes)
+  claim if not list_text.has_list(wording) {
+    result.text.bytes
+      == @text.bytes[..@spans[index].start - @margin(index).size]
+        + wording.bytes
+        + @text.bytes[@spans[index].end..]
+  }
 
   span = @spans[index]
   var above = copy @text[..span.start - @margin(index).size], below = copy @text[span.end..]
@@ -95,6 +131,8 @@ pub fn Document.margin(self, index: Size) -> Str {
 // has its lines to itself takes those whole lines, and the blank lines on that side.
 pub fn Document.removing(self, index: Size) -> Document {
   require index < @clauses.size
+
+  claim @keeps_other_clauses(index, result.text.bytes)
 
   var span = @spans[index]
   (before, after) = (@gap(index), @gap(index + 1))

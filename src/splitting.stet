@@ -7,13 +7,26 @@ pub data Span { start: Size, end: Size }
 
 pub const byte_order_mark = "\u{feff}"
 
+// Whether the spans follow each other without overlapping, and end by `limit`.
+pub spec fn are_in_order(spans: [Span], limit: Int) -> Bool {
+  (every span in spans { span.start <= span.end <= limit })
+    and every i in 1..spans.size { spans[i - 1].end <= spans[i].start }
+}
+
 // A paragraph that has a list is one clause, and any other has a clause for each sentence.
 pub fn clause_spans(text: Str) -> List<Span> {
+  claim are_in_order(result, text.size)
+
   var spans = List<Span>()
-  for paragraph in paragraph_spans(text) {
+  paragraphs = paragraph_spans(text)
+  for at, paragraph in paragraphs {
+    invariant are_in_order(spans, if at == 0 { 0 } else { paragraphs[at - 1].end })
+
     var start = paragraph.start
     if not list_text.has_list(text[start..paragraph.end]) {
       while first_sentence_break(text[start..paragraph.end]) is some(space) {
+        invariant are_in_order(spans, start) and start <= paragraph.end
+
         spans.push(Span { start, end: start + space.start })
         start += space.end
       }
@@ -26,9 +39,15 @@ pub fn clause_spans(text: Str) -> List<Span> {
 }
 
 fn paragraph_spans(text: Str) -> List<Span> {
+  claim are_in_order(result, text.size)
+
   body = text.trim_prefix(byte_order_mark)
   var spans = List<Span>(), start: Size = text.size - body.size, follows_blank = true
   for line in body.split('\n') {
+    invariant are_in_order(spans, min(start, text.size))
+    invariant _rest.remaining().size == 0
+      or start + _rest.remaining().join("\n".bytes).size == text.size
+
     is_blank = unicode.trim(line).is_empty()
     if not is_blank {
       end = start + line.trim_end().size
@@ -45,6 +64,8 @@ fn paragraph_spans(text: Str) -> List<Span> {
 // Finds the space between the first two sentences. Nothing ends a sentence before its first
 // condition, so a number such as "4." stays with its clause.
 fn first_sentence_break(text: Str) -> Span? {
+  claim if result is some(space) { space.start <= space.end <= text.size }
+
   var follows_condition = false
   for at, byte in text.bytes {
     if byte is '[' | ']' { follows_condition = byte == ']' }
