@@ -10,7 +10,17 @@ pub type Obstacle = too_many_conditions(Size) | mistake(Mistake) | damaged_list
 
 // `loose_words` are words outside the conditions that could change what the clause covers, and that
 // its readings take no account of.
-pub data Clause { text: Text, finding: Finding, loose_words: List<Text> = [] }
+pub type Clause {
+  pub readonly text: Text,
+  pub readonly finding: Finding,
+  pub readonly loose_words: List<Text> = [],
+}
+  // Its readings take account of every condition in its text, and there are at most 8.
+  claim if @finding is :checked(found) { found.terms.size == @text.bytes.count_of('[') <= 8 }
+
+  // Brackets are never passed over as plain wording, and a sentence isn't taken for a list.
+  claim if @finding is :no_conditions { not @text.has('[') and not @text.has(']') }
+  claim if @finding is :list { list_text.has_list(@text) }
 
 const logical_words: List<Text> = [
   "and", "or", "unless", "but", "except", "not", "no", "nor", "neither", "never", "none", "nothing",
@@ -18,6 +28,19 @@ const logical_words: List<Text> = [
 ]
 
 pub fn Clause.new(text: Str) -> Clause {
+  claim result.text == text
+
+  // A sentence that can be read is checked, unless it's too long.
+  claim if not list_text.has_list(text) {
+    if sentence.parse(text) returns some(written) {
+      if written.conditions.size <= 8 {
+        result.finding is :checked(found) and found.sentence == written
+      } else {
+        result.finding is :unchecked(_)
+      }
+    }
+  }
+
   if list_text.has_list(text) {
     around = list_text.words_around_list(text) else return unchecked(text, :damaged_list)
     return Clause { text, finding: :list, loose_words: logical_words_in(around) }

@@ -13,6 +13,11 @@ pub type Document {
 } where spans.size == clauses.size
   claim are_in_order(@spans, @text.size)
 
+  // Each clause has the wording that's in the file now, even if it was analyzed earlier.
+  claim every index, span in @spans {
+    @clauses[index].text.bytes == @text.bytes[span.start..span.end].replace("\r\n", "\n")
+  }
+
 // Clauses that are also in `known` aren't analyzed again.
 pub fn Document.new(text: Str, known: [Frozen<Clause>] = []) -> Document {
   claim result.text == text

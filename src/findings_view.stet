@@ -13,6 +13,13 @@ pub const muted = Style { dim: true }
 const structure = Style { color: :cyan, bold: true }
 
 pub fn verdict(shown: Clause) -> Run {
+  // Green is only for a list or a single reading, with nothing left out of account.
+  claim (result.style == good)
+    == (shown.loose_words.is_empty()
+      and (shown.finding is :list
+        or (shown.finding is :checked(found) and found.readings.size == 1)))
+  claim if shown.finding is :unchecked(_) { result.text.starts_with("unchecked") }
+
   (text, style): (Text, Style) = match shown.finding {
     :no_conditions => ("no brackets", muted)
     :list => ("list", good)

@@ -25,11 +25,28 @@ pub fn Mistake.advice(self) -> Text {
 
 // Returns none for text that has no brackets.
 pub fn parse(text: Str) -> Sentence? {
+  // No condition is skipped.
+  claim if succeeds {
+    match result {
+      some(written) => written.conditions.size == text.bytes.count_of('[')
+      none => not text.has('[') and not text.has(']')
+    }
+  }
+
   (opening, bracketed) = text.cut('[')
   if opening.has(']') { fail Mistake.unopened_bracket }
 
   var conditions = List<Text>(), connectives = List<Connective>(), following: Str = ""
-  for piece in (try bracketed).split('[') {
+  pieces = try bracketed
+  prove pieces.bytes.parts('[').size == text.bytes.count_of('[') by {
+    prove text.bytes == opening.bytes + ['['] + pieces.bytes
+    prove opening.bytes.count_of('[') == 0
+    one_more_part_than_separators(pieces.bytes, '[')
+  }
+
+  for piece in pieces.split('[') {
+    invariant conditions.size + _rest.remaining().size == text.bytes.count_of('[')
+
     (wording, some(after)) = piece.cut(']') else fail Mistake.unclosed_bracket
     if after.has(']') { fail Mistake.unopened_bracket }
     if unicode.trim(wording).is_empty() { fail Mistake.empty_condition }
@@ -55,4 +72,17 @@ pub fn is_pause(char: Char) -> Bool { char.is_space() or char is ',' | ';' }
 
 pub fn on_one_line(text: Str) -> Text {
   text.lines().map(line => unicode.trim(line)).filter(line => not line.is_empty()).join(" ")
+}
+
+proof fn one_more_part_than_separators(text: [u8], separator: u8) {
+  decreases text.size
+  claim text.parts(separator).size == text.count_of(separator) + 1
+
+  if text.find(separator) is some(at) {
+    prove text == text[..at] + [separator] + text[at + 1..]
+    parts_join(text[..at], separator, text[at + 1..])
+    one_more_part_than_separators(text[at + 1..], separator)
+  } else {
+    parts_one(text, separator)
+  }
 }
