@@ -2,6 +2,7 @@
 //
 // An editor for eligibility wording, on the whole terminal. Each change is saved in FILE at once.
 import cli
+import file_changes
 import io
 import screen_io { ScreenIo }
 import terminal
@@ -11,6 +12,9 @@ import ./document { Document }
 import ./findings_view { bad, muted }
 import ./storage { Storage }
 import ./view
+
+// A file is only ever written by the call that first checks for someone else's changes.
+claim never uses files except [files.read, file_changes.Snapshot.replace_if_unchanged]
 
 // Finds clauses whose "and", "or" and "unless" can be grouped in different ways. Each change is
 // saved in FILE. With no FILE, the wording is printed when you quit.

@@ -1,6 +1,7 @@
 // These tests run the real main on a fake terminal. Time is simulated, so waiting takes no time.
 import sockets { FakeSignals }
 import system { FakeDisk, FakeEnv, FakeLog, FakeStdin, FakeStdout }
+import tasks
 import unix { FakeTerminal }
 
 with Env = FakeEnv { vars: Map(), arguments: ["policy.txt"] },
@@ -85,4 +86,55 @@ test "a draft is printed after Ctrl-C" {
   run_as_written()
   Stdin.after(1s, "a[flood] or\x03")
   expect main() == 130 and Stdout.out.ends_with("Unfinished draft: [flood] or\n")
+}
+
+test "an edit that's under way is printed after a signal, and not saved" {
+  run_as_written()
+  io.save("policy.txt", "[a]\n")
+  Stdin.after(1s, "e or [b]")
+  Signals.after(2s, :term)
+  _ = main()
+  expect Stdout.out.ends_with("Unfinished draft: [a] or [b]\n")
+  expect io.read_text("policy.txt") == "[a]\n"
+}
+
+// Runs main, and calls `event` two seconds after it starts.
+fn main_with<E>(event: concurrent fn() fails E) -> u8 {
+  (code, _) = tasks.all(
+    () => main(),
+    () => {
+      _ = tasks.sleep(2s)
+      event()
+    },
+  )
+
+  code
+}
+
+test "a save that failed is tried again at the next change, and on leaving" {
+  run_as_written()
+  (keys, saved) = each(("q", "[flood]\n"), ("a[storm]\rq", "[flood]\n\n[storm]\n"))
+  Fs.free_bytes = 0
+  Stdin.after(1s, "a[flood]\r")
+  Stdin.after(3s, keys)
+  expect main_with(() => { Fs.free_bytes = 1 << 20 }) == 0
+  expect Stdout.out.contains("Not saved") and io.read_text("policy.txt") == saved
+}
+
+test "what another program writes meanwhile is kept, and this wording is printed" {
+  run_as_written()
+  if each(false, true) { io.save("policy.txt", "") }
+  Stdin.after(3s, "a[flood]\ra[storm]\r")
+  Stdin.after(4s, "q")
+  expect main_with(() => io.save("policy.txt", "[theirs]\n")) == 1
+  expect io.read_text("policy.txt") == "[theirs]\n"
+  expect Stdout.out.contains("Not saved") and Stdout.out.ends_with("[flood]\n\n[storm]\n")
+}
+
+test "an undo is saved too" {
+  run_as_written()
+  io.save("policy.txt", "[a]\n")
+  Stdin.after(1s, "a[b]\ra[c]\r")
+  Stdin.after(2s, "uq")
+  expect main() == 0 and io.read_text("policy.txt") == "[a]\n\n[b]\n"
 }

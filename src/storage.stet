@@ -10,6 +10,9 @@ pub type Storage {
   pub readonly latest: Frozen<Document>,
   pub readonly failure: io.Error? = none,
 }
+  // Wording that isn't known to be in the file always comes with a failure to show.
+  claim @failure is not none
+    or if @saved is some(held) { held.text == @latest.text } else { @latest.text == "" }
 
 pub fn Storage.open(path: Path) -> Storage {
   text = io.read_text(path) catch io.Error { reason: :missing, .. } {
@@ -22,18 +25,28 @@ pub fn Storage.open(path: Path) -> Storage {
 
 // Saves the document, if it has changed since the last call. Sets `failure` if it can't.
 pub fn Storage.update(edit self, current: Frozen<Document>) {
-  if current.text == @latest.text { return }
+  claim @latest.text == current.text
 
-  @latest = current
-  @save()
+  // A change has reached the disk, unless a failure says otherwise.
+  claim if current.text != old @latest.text and @failure is none {
+    last Snapshot.replace_if_unchanged(_, _, bytes, _) returned _ and bytes == current.text.bytes
+  }
+
+  if current.text != @latest.text { @save(current) }
 }
 
 pub fn Storage.retry(edit self) {
-  if @failure is not none { @save() }
+  claim @latest.text == old @latest.text
+  claim if old @failure is not none and @failure is none {
+    last Snapshot.replace_if_unchanged(_, _, bytes, _) returned _ and bytes == @latest.text.bytes
+  }
+
+  if @failure is not none { @save(@latest) }
 }
 
 // What someone else has written to the file meanwhile isn't overwritten.
-fn Storage.save(edit self) {
+fn Storage.save(edit self, current: Frozen<Document>) {
+  @latest = current
   expected = Snapshot { bytes: @saved.map(held => copy held.text.bytes) }
   expected.replace_if_unchanged(@path, @latest.text) catch failure {
     @failure = failure
