@@ -69,3 +69,28 @@ test "a reading is shown with parentheses that give its meaning" (links: Links, 
     expect reading_covers(shown, truths) == reading.covers(case_for(found, truths))
   }
 }
+
+const vocabulary = ["1", "0", "10", "1.0", "1,0", "10²", "é", "e", "not", "a-b", "ab", "a", "b"]
+
+type WordIndex = Int where 0 <= it < 13
+type Words = List<WordIndex> where it.size <= 2
+
+fn is_one_condition(a: Str, b: Str) -> Bool {
+  terms = analyzed("[{a}] or [{b}]").terms
+  terms[0].condition == terms[1].condition
+}
+
+test "wordings are one condition just if their words are the same" (
+  start: List<WordIndex>,
+  end: Words,
+) {
+  endings = [""]
+    + vocabulary.map(word => copy word)
+    + vocabulary.flat_map(word => vocabulary.map(next => "{word} {next}"))
+  shared = "x " + start.map(index => "{vocabulary[index]} ").join("")
+  ending = end.map(index => vocabulary[index]).join(" ")
+  for other in endings {
+    respaced = unicode.upper(" {shared}{other}").replace(" ", " \n\u{a0}\t")
+    expect is_one_condition(shared + ending, respaced) == (other == ending)
+  }
+}

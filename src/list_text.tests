@@ -95,3 +95,32 @@ test "a damaged list is refused" {
   )
   expect has_list(text) and words_around_list(text) is none
 }
+
+// Any characters, around punctuation and words that mean something outside brackets.
+data Piece { char: Char, choice: u8 }
+type Wording = List<Piece> where it.size <= 5
+
+fn wording_of(pieces: [Piece]) -> Text {
+  tricky = ["", ".", "  ", "\t", ", ", "not ", " OR ", "- all of these:", "(", ". A", "\r"]
+  var wording = ""
+  for piece in pieces {
+    if piece.char is not '[' | ']' | '\n' { wording.push_char(piece.char) }
+    wording.add(tricky[piece.choice % tricky.size])
+  }
+
+  if unicode.trim(wording).is_empty() { "x" } else { wording }
+}
+
+test "a list keeps each condition's wording, whatever it is" (wordings: [Wording; 4]) {
+  [a, b, c, d] = wordings.map(pieces => wording_of(pieces)) else panic("there are four")
+  found = analyzed("If [{a}] unless [{b}] or [{c}] and [{d}], we pay.")
+  for reading in found.readings {
+    text = rewrite(found, reading)
+    expect bracketed(text) == [unicode.trim(a), unicode.trim(b), unicode.trim(c), unicode.trim(d)]
+    expect words_around_list(text) == "If: we pay."
+  }
+}
+
+test "a zero-width no-break space at the start of a condition is kept too" {
+  expect bracketed(rewritten("[\u{feff}a] or [\u{feff}]")) == ["\u{feff}a", "\u{feff}"]
+}

@@ -71,7 +71,7 @@ fn parse_connective(between: Str) -> Connective? {
 pub fn is_pause(char: Char) -> Bool { char.is_space() or char is ',' | ';' }
 
 pub fn on_one_line(text: Str) -> Text {
-  text.lines().map(line => unicode.trim(line)).filter(line => not line.is_empty()).join(" ")
+  text.split('\n').map(line => unicode.trim(line)).filter(line => not line.is_empty()).join(" ")
 }
 
 proof fn one_more_part_than_separators(text: [u8], separator: u8) {
