@@ -19,3 +19,21 @@ test "a clause needs attention if it's ambiguous, or not wholly checked" {
   expect Clause(each("[a] or [b] and [c]", "[a", "[a] or [b] and c")).needs_attention()
   expect not Clause(each("[a] or [b]", "A heading")).needs_attention()
 }
+
+const list = "- all of these:\n  - [a]\n  - [b]"
+
+test "each word that could change the cover is reported, however far it is from the conditions" {
+  words = "and or unless but except not no nor neither never none nothing cannot without void "
+    + "ineligible isn't exclusion"
+  conditions = each("[a] or [b]", list)
+  for word in words.words() {
+    expect Clause("Say {word}\nthen\n{conditions}").loose_words == [word]
+    expect Clause("{conditions}\nthen\nsay {word}").loose_words == [word]
+  }
+}
+
+test "a bracket outside a list leaves it unchecked, however far away it is" {
+  stray = each("[c]", "[", "]")
+  text = each("If {stray}\nthen\n{list}", "{list}\nthen\nif {stray}")
+  expect Clause(text).finding is :unchecked(:damaged_list)
+}

@@ -117,7 +117,9 @@ fn check_choice(links: [Link], columns: Columns, keys: [Key]) {
     expect list_covers(list, truths) == reading_covers(chosen, truths)
   }
 
-  // The preview showed that list.
+  // The preview showed that list, under that reading's number.
+  count = samples.analyzed(written).readings.size
+  expect screen.contains("Reading {highlighted.cut('.').0} of {count}, as a list")
   previewed = frame.text().lines().filter_map(row => row.cut_text("││").1).join(" ")
   expect unwrapped(previewed.replace("┃", "")) == unwrapped("We cover: {list}")
 
@@ -144,4 +146,18 @@ test "so it does for each reading of each short sentence" {
 test "so it does far down the longest list of readings" {
   links = List.filled_by(7, at => Link { word: 2, name: at + 1 })
   check_choice(links, 80, each([Key.end, :up], [Key.page_down, :page_down, :left, :tab, :down]))
+}
+
+test "a word that could reverse the cover is counted, and is pointed out while choosing" {
+  var user = Editor("We pay unless [a] or [b].\n\n[a] or [b] and [c]\n\n[d\n\n[e\n\n[f]")
+  expect user.press("").text().contains("1 ambiguous, 2 unchecked, 1 partly checked")
+  expect user.press("\r").text().contains("unchecked: “unless”") and user.app.mode is :choosing(_)
+}
+
+test "a draft doesn't look clear while any of its sentences has a problem" {
+  (problem, title) =
+    each(("We pay [a] or [b] and [c].", "╭ 2 readings "), ("[a] [b].", "╭ unchecked "))
+  clear = "We pay [x] or [y]."
+  var user = Editor("")
+  expect user.press("a" + each("{problem} {clear}", "{clear} {problem}")).text().contains(title)
 }
