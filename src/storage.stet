@@ -3,10 +3,12 @@ import file_changes { Snapshot }
 import io
 import ./document { Document }
 
-// `saved` is what the file is known to hold, and is none if there's no file yet.
+// `saved` is what the file is known to hold, and is none if there's no file yet. A save can fail
+// after replacing the file, so that may hold any of the `unconfirmed` versions instead.
 pub type Storage {
   pub readonly path: Path,
   saved: Frozen<Document>?,
+  unconfirmed: List<Frozen<Document>> = [],
   pub readonly latest: Frozen<Document>,
   pub readonly failure: io.Error? = none,
 }
@@ -47,20 +49,21 @@ pub fn Storage.retry(edit self) {
 // What someone else has written to the file meanwhile isn't overwritten.
 fn Storage.save(edit self, current: Frozen<Document>) {
   @latest = current
-  expected = Snapshot { bytes: @saved.map(held => copy held.text.bytes) }
-  expected.replace_if_unchanged(@path, @latest.text) catch failure {
+  held = find_in_file(@path, @unconfirmed) else @saved
+  expected = Snapshot { bytes: held.map(version => copy version.text.bytes) }
+  expected.replace_if_unchanged(@path, current.text) catch failure {
     @failure = failure
-
-    // A save can fail after replacing the file, and the next mustn't take that for another's
-    // change.
-    if file_holds(@path, @latest.text) { @saved = @latest }
+    @unconfirmed.push(current)
     return
   }
 
-  @saved = @latest
-  @failure = none
+  (@saved, @unconfirmed, @failure) = (current, [], none)
 }
 
-fn file_holds(path: Path, text: Str) -> Bool {
-  (io.read(path) == text.bytes) catch _ { false }
+// The version that the file holds, if it can be read and holds one of them.
+fn find_in_file(path: Path, versions: [Frozen<Document>]) -> Frozen<Document>? {
+  if versions.is_empty() { return none }
+
+  contents = io.read(path) catch _ { return none }
+  versions.last_where(version => version.text.bytes == contents)
 }

@@ -37,3 +37,29 @@ test "on a failing disk, a save is whole or is reported, and survives a power cu
   text = io.read_text("policy.txt")
   expect text == "[new]" or (text == "[old]" and file.failure is not none)
 }
+
+test "once the disk has recovered, a failed save isn't taken for someone else's change" {
+  io.save("policy.txt", "[old]")
+  opened = Storage.open("policy.txt")
+  var file = simulate(() => updated(updated(opened, "[newer]"), "[newest]"))
+  file.retry()
+  expect file.failure is none and io.read_text("policy.txt") == "[newest]"
+}
+
+test "nor is one that replaced the file, if the file couldn't be read just afterwards" {
+  io.save("policy.txt", "[old]")
+  opened = Storage.open("policy.txt")
+  faults = "error(Disk.close, 1, failed(other)), lost_request(Fs.read, 3)"
+  var file = simulate(replay: faults, () => updated(updated(opened, "[newer]"), "[newest]"))
+  file.retry()
+  expect file.failure is none and io.read_text("policy.txt") == "[newest]"
+}
+
+test "someone else's change after a failed save isn't overwritten" {
+  io.save("policy.txt", "[old]")
+  opened = Storage.open("policy.txt")
+  var file = simulate(() => updated(opened, "[new]"))
+  io.save("policy.txt", "[theirs]")
+  file = updated(file, "[newer]")
+  expect file.failure?.reason == :changed and io.read_text("policy.txt") == "[theirs]"
+}
