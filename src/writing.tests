@@ -193,3 +193,29 @@ test "a clause that's edited into a list keeps the indentation of the words abov
   _ = user.press("\x1b[Be\x15{words}{list}\r")
   expect user.app.document.text == "  3. We pay [a].\n\n{saved}{list}\n"
 }
+
+table Change | keys: Str {
+  add        | "a[p] or [q] and [r]\r"
+  edit_it    | "ex\r"
+  rewrite    | "\r\r"
+  delete     | "d\r"
+  move_up    | "\x1b[A"
+  move_down  | "\x1b[B"
+  undo       | "u"
+}
+
+type Changes = List<Change> where it.size <= 20
+
+test "u takes back one change at a time, and goes to where it was made" (changes: Changes) {
+  var user = Editor("[a] or [b].\r\n\n[c] and [d]. [e] or [f].\n"), earlier = List<(Text, Size)>()
+  for change in changes {
+    before = (user.app.document.text, user.app.selected)
+    _ = user.press(change.keys)
+    after = (user.app.document.text, user.app.selected)
+    if change is :undo {
+      expect after == (earlier.pop() else before)
+    } else if after.0 != before.0 {
+      earlier.push(before)
+    }
+  }
+}
