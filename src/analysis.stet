@@ -88,6 +88,7 @@ pub fn Analysis.example(self, a: Size, b: Size) -> Example {
       true_count(@terms, result.case) <= true_count(@terms, case)
     }
   } by {
+    // The case still separates both readings without its unused bits, so the search had the choice.
     unused_bits_are_ignored(self, a, case)
     unused_bits_are_ignored(self, b, case)
     prove without_unused_bits(@terms, result.case).count_ones() <= result.case.count_ones()

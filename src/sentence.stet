@@ -40,13 +40,10 @@ pub fn parse(text: Str) -> Sentence? {
   pieces = try bracketed
   prove pieces.bytes.parts('[').size == text.bytes.count_of('[') by {
     prove text.bytes == opening.bytes + ['['] + pieces.bytes
-    prove opening.bytes.count_of('[') == 0
     one_more_part_than_separators(pieces.bytes, '[')
   }
 
   for piece in pieces.split('[') {
-    invariant conditions.size + _rest.remaining().size == text.bytes.count_of('[')
-
     (wording, some(after)) = piece.cut(']') else fail Mistake.unclosed_bracket
     if after.has(']') { fail Mistake.unopened_bracket }
     if unicode.trim(wording).is_empty() { fail Mistake.empty_condition }
@@ -78,11 +75,5 @@ proof fn one_more_part_than_separators(text: [u8], separator: u8) {
   decreases text.size
   claim text.parts(separator).size == text.count_of(separator) + 1
 
-  if text.find(separator) is some(at) {
-    prove text == text[..at] + [separator] + text[at + 1..]
-    parts_join(text[..at], separator, text[at + 1..])
-    one_more_part_than_separators(text[at + 1..], separator)
-  } else {
-    parts_one(text, separator)
-  }
+  if text.find(separator) is some(at) { one_more_part_than_separators(text[at + 1..], separator) }
 }

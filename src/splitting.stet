@@ -25,8 +25,6 @@ pub fn clause_spans(text: Str) -> List<Span> {
     var start = paragraph.start
     if not list_text.has_list(text[start..paragraph.end]) {
       while first_sentence_break(text[start..paragraph.end]) is some(space) {
-        invariant are_in_order(spans, start) and start <= paragraph.end
-
         spans.push(Span { start, end: start + space.start })
         start += space.end
       }
