@@ -206,7 +206,7 @@ table Change | keys: Str {
 
 type Changes = List<Change> where it.size <= 20
 
-test "u takes back one change at a time, and goes to where it was made" (changes: Changes) {
+fn check_undo(changes: [Change]) {
   var user = Editor("[a] or [b].\r\n\n[c] and [d]. [e] or [f].\n"), earlier = List<(Text, Size)>()
   for change in changes {
     before = (user.app.document.text, user.app.selected)
@@ -218,4 +218,14 @@ test "u takes back one change at a time, and goes to where it was made" (changes
       earlier.push(before)
     }
   }
+}
+
+test "u takes back one change at a time, and goes to where it was made" (changes: Changes) {
+  check_undo(changes)
+}
+
+test "so it does after one change of each kind" {
+  check_undo(
+    [:move_down, :edit_it, :move_down, :rewrite, :add, :delete] + List.filled(5, Change.undo)
+  )
 }
