@@ -39,6 +39,7 @@ pub fn Storage.update(edit self, current: Frozen<Document>) {
 
 pub fn Storage.retry(edit self) {
   claim @latest.text == old @latest.text
+  claim if old @failure is not none { Snapshot.replace_if_unchanged called }
   claim if old @failure is not none and @failure is none {
     last Snapshot.replace_if_unchanged(_, _, bytes, _) returned _ and bytes == @latest.text.bytes
   }
