@@ -35,7 +35,7 @@
 - Enter deletes whether or not the wording has been scrolled to its end. In a window that's too small to show any of the wording, it does nothing.
 - A deleted clause that has its lines to itself takes the blank lines on one side: those below the file's first clause, those above its last, and otherwise those on the side with fewer, or below if they're equal.
 - If another clause follows a deleted one on its line, it moves to where that began. If one only comes before, the space between them goes, and the spaces and line ending after the deleted one stay.
-- A new clause goes at the end of the file, and starts a line and a paragraph of its own. A blank draft changes nothing. Undo goes back to when the editor was started.
+- A new clause goes at the end of the file, and starts a line and a paragraph of its own. Spaces and line breaks at the end of a draft are dropped, and a blank draft changes nothing. Undo goes back to when the editor was started.
 - A file has to be UTF-8. If it has CR LF line endings, new lines get them too, and a line that a rewrite or an edit keeps has the ending that it had.
 - A file that someone else has changed isn't overwritten. A failed save is shown, and tried again at the next change and on leaving. If it still fails, the wording is printed and the exit code is 1.
 - A draft that's interrupted by Ctrl-C or a signal is printed, and not saved.
