@@ -139,6 +139,20 @@ test "indentation is kept in the middle of a paragraph too" {
   expect preview_of(text, 1) == wrapped_list
 }
 
+test "the next item of the user's own list doesn't become an item of the new one" {
+  text = "We cover:\n    - loss from [flood] and [storm]\n    - theft"
+  expected = """
+    We cover:
+        - loss from:
+        - all of these:
+            - [flood]
+            - [storm]
+        - theft
+    """
+  expect after(text, ["\r", "\r"]).0.document.text == expected
+  expect verdicts(expected) == ["list"] and preview_of(text) == expected
+}
+
 test "the preview shows a heading that's indented by a tab, or far to the right" {
   expect preview_of("\tHome policy\n{flood}").starts_with("        Home policy\nWe cover:\n")
   expect preview_of(" ".repeat(60) + "Home policy\n{flood}").contains("Home policy\nWe cover:\n")
