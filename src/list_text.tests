@@ -1,4 +1,4 @@
-import ./reader { bracketed, list_covers }
+import ./reader { bracketed, first_list, list_covers }
 import ./samples { Link, Links, analyzed, case_for, chain, every_chain, every_combination }
 
 fn rewritten(text: Str, reading: Size = 0) -> Text {
@@ -75,6 +75,35 @@ test "the text has the meaning and the conditions of each reading of each short 
 test "so does that of a long sentence, or one with repeats" (links: Links, choice: u16) {
   found = analyzed(chain(links))
   check_rewrite(found, found.readings[choice % found.readings.size], 8, chain(links))
+}
+
+type Spaces = Int where 0 <= it <= 12
+data OtherLine { spaces: Spaces, space: u8, start: u8 }
+
+fn OtherLine.written(self) -> Text {
+  " ".repeat(@spaces)
+    + ["", "", "\t", "\u{a0}"][@space % 4]
+    + ["", "- ", "* ", "• ", "–\t", "-5 "][@start % 6]
+    + "theft"
+}
+
+type Joined = List<Link> where 1 <= it.size <= 4
+
+test "the lines around a list add nothing to it, however they're indented" (
+  above: List<OtherLine>,
+  links: Joined,
+  below: List<OtherLine>,
+  choice: u16,
+) {
+  opening = above.map(line => "{line.written()}\n").join("")
+  ending = each("", " in full", " - in full") + below.map(line => "\n{line.written()}").join("")
+  reading = choice % analyzed(chain(links)).readings.size
+  text = rewritten(opening + chain(links) + ending, reading)
+  for tab_width in [2, 4, 8] {
+    expect first_list(text, tab_width) == rewritten(chain(links), reading)
+  }
+
+  expect words_around_list(text) is not none
 }
 
 expect words_around_list("If:\n- all of these:\n  - [a]\n  - not [b]\nwe pay.") == "If: we pay."

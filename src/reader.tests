@@ -56,3 +56,20 @@ fn is_met(lines: [Str], at: Int, truths: [Bool]) -> Bool {
     else => truths[name_index(bracketed(content)[0])] != content.starts_with("not ")
   }
 }
+
+// The first list in a text, without the indentation of its heading. It has each bulleted line down
+// to the first line that's no further right than that heading, where a tab is `tab_width` wide.
+pub fn first_list(text: Str, tab_width: Size) -> Text {
+  lines = text.lines().map(line => line.replace("\t", " ".repeat(tab_width)).replace("\u{a0}", " "))
+  start = lines.find_where(line => line.ends_with("of these:")) else panic("it has no list")
+  margin = " ".repeat(lines[start].bytes.skip(0, " "))
+  var list = copy lines[start].trim_prefix(margin)
+  for line in lines[start + 1..] {
+    if not line.starts_with("{margin} ") { break }
+    if line.words().first() is some("-" | "*" | "•" | "–") {
+      list.add("\n" + line.trim_prefix(margin))
+    }
+  }
+
+  list
+}
