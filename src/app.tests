@@ -35,9 +35,16 @@ test "a rewrite keeps every byte of the lines above and below the conditions" (l
   app.start_choosing()
   app.rewrite()
 
+  // The list is as far right as any bullet that would otherwise be inside it.
+  end = layout.below.find_where(line => line.indentation == 0) else layout.below.size
+  widths =
+    layout.below[..end].filter(line => line.words == 2).map(line => [0, 2, 8, 2][line.indentation])
+  margin = " ".repeat(widths.max() else 0)
+
   // The line break after the conditions is next to the list, and may be of either kind.
   line_break = if text.contains("\r\n") { "\r\n" } else { "\n" }
-  list = "We cover:\n- at least one of these:\n    - [a]\n    - [b]".replace("\n", line_break)
+  list =
+    "We cover:\n- at least one of these:\n    - [a]\n    - [b]".replace("\n", line_break + margin)
   (saved_above, some(rest)) = app.document.text.cut_text(list) else panic("the list is missing")
   saved_below = rest.trim_prefix("\r").strip_prefix("\n") else panic("the list runs on")
   expect saved_above

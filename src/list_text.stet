@@ -7,6 +7,9 @@ import ./sentence { is_pause }
 
 const indent = "    "
 
+// In columns. How wide a tab really is depends on what shows it.
+const widest_tab = 8
+
 table heading_text(heading: Heading, is_negated: Bool) -> Str {
   :all_of | false => "all of these:"
   :all_of | true  => "not all of these:"
@@ -23,11 +26,30 @@ pub fn rewrite(found: Analysis, reading: Grouping, margin: Str = "") -> Text {
     lines.push("{margin}{opening}{colon}")
   }
 
-  for line in outline.lay_out(reading) { lines.push(line_text(line, found.sentence.conditions)) }
+  // The lines below keep their indentation, so the list moves right until it takes in none of them.
+  below = words_below(found.sentence.ending)
+  list_margin = " ".repeat(bullets_within(0, below?.lines() else []).max() else 0)
+  for line in outline.lay_out(reading) {
+    lines.push(list_margin + line_text(line, found.sentence.conditions))
+  }
 
-  if words_below(found.sentence.ending) is some(words) { lines.push(words) }
+  if below is some(words) { lines.push(words) }
   lines.join("\n")
 }
+
+// Of the lines below a list whose heading is indented by `margin`, the indentation of each that
+// would read as one of its items. The list ends at a line that's no further right than its heading.
+fn bullets_within(margin: Int, below: [Str]) -> List<Int> {
+  end = below.find_where(line => indentation(line) <= margin) else below.size
+  below[..end].filter(line => has_bullet(line)).map(line => indentation(line))
+}
+
+fn indentation(line: Str) -> Int {
+  (space, _) = unicode.split_prefix_where(line, char => char.is_space())
+  unicode.display_width(space.replace("\t", " ".repeat(widest_tab)))
+}
+
+fn has_bullet(line: Str) -> Bool { unicode.words(line).first() is some("-" | "*" | "•" | "–") }
 
 // Drops the punctuation and spaces next to the list. Words that start a line keep its indentation.
 fn words_below(ending: Str) -> Text? {
