@@ -37,3 +37,8 @@ test "a bracket outside a list leaves it unchecked, however far away it is" {
   text = each("If {stray}\nthen\n{list}", "{list}\nthen\nif {stray}")
   expect Clause(text).finding is :unchecked(:damaged_list)
 }
+
+test "a list whose last item has no brackets is unchecked" {
+  last = each("- the home is occupied", "- any of these:")
+  expect Clause("{list}\n  {last}").finding is :unchecked(:damaged_list)
+}
