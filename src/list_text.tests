@@ -125,6 +125,29 @@ test "a damaged list is refused" {
   expect has_list(text) and words_around_list(text) is none
 }
 
+const misfits = ["- theft", "- any of these:", "-", "- [a", "- [a] or b", "* [a]", "• theft"]
+
+test "a list is refused wherever an item doesn't fit the form" (
+  links: Joined,
+  choice: u16,
+  spaces: Spaces,
+) {
+  reading = choice % analyzed(chain(links)).readings.size
+  lines = rewritten(chain(links), reading).lines().map(line => " ".repeat(spaces) + line)
+  expect words_around_list(lines.join("\n")) == ""
+
+  for at in 1..lines.size {
+    for misfit in misfits {
+      item = lines[at].cut('-').0 + misfit
+      replaced = lines[..at] + [item] + lines[at + 1..]
+      added = lines[..at + 1] + [item] + lines[at + 1..]
+      for damaged in [replaced, added] {
+        expect words_around_list("If:\n{damaged.join("\n")}\nwe pay.") is none
+      }
+    }
+  }
+}
+
 // Any characters, around punctuation and words that mean something outside brackets.
 data Piece { char: Char, choice: u8 }
 type Wording = List<Piece> where it.size <= 5
