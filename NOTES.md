@@ -32,7 +32,7 @@
 - A list gets a paragraph of its own, even if another clause shared its line. The words before the first condition go above it, and those after the last go below it, with their own line breaks and indentation. Those above get a colon, unless they end in `:`, `.`, `?` or `!`. A lone full stop, and commas or semicolons next to the list, are dropped.
 - A list starts at the left edge, unless a bulleted line below it would then read as one of its items. In that case it starts as far right as that bullet. A bullet is `-`, `*`, `•` or `–` before a space, and a tab counts as 8 columns.
 - An edit that makes a list sets it apart in the same way. The words above it keep their indentation, and a list with none above it starts as it was typed.
-- A list may be edited, and be any length. One whose lines or indentation no longer fit the form is unchecked. A paragraph is taken for a list if any line is just a list's heading, such as `- all of these:`, however that line came about.
+- A list may be edited, and be any length. One whose lines or indentation no longer fit the form is unchecked, even if that's just a last item with no brackets. A paragraph is taken for a list if any line is just a list's heading, such as `- all of these:`, however that line came about.
 - Enter deletes whether or not the wording has been scrolled to its end. In a window that's too small to show any of the wording, it does nothing.
 - A deleted clause that has its lines to itself takes the blank lines on one side: those below the file's first clause, those above its last, and otherwise those on the side with fewer, or below if they're equal.
 - If another clause follows a deleted one on its line, it moves to where that began. If one only comes before, the space between them goes, and the spaces and line ending after the deleted one stay.

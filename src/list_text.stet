@@ -87,7 +87,10 @@ pub fn words_around_list(text: Str) -> Text? {
   lines = text.lines()
   start = try lines.find_where(line => is_heading(line))
   last = try lines.find_last_where(line => is_heading(line) or is_condition(line))
-  around = (lines[..start] + lines[last + 1..]).join(" ")
+  below = lines[last + 1..]
+  if not bullets_within(indentation(lines[start]), below).is_empty() { return none }
+
+  around = (lines[..start] + below).join(" ")
   if around.has('[') or around.has(']') or not is_well_nested(lines[start..last + 1]) {
     return none
   }
