@@ -160,6 +160,16 @@ test "the lines between two changes keep their endings, in a file that mixes the
   expect user.app.document.text == "ay\nb\nc\r\n[d]x\n"
 }
 
+test "erasing a heading's line leaves the next line's indentation as it was" {
+  above = each("", "1. We pay [a].\n")
+  var user = Editor("{above}    Heading\n    We cover [b].\n")
+  user.app.selected = wordings_in(above).size
+
+  // Go up to the heading's line, clear it and delete its line break.
+  _ = user.press("e\x1b[A\x01\x0b\x1b[3~\r")
+  expect user.app.document.text == "{above}    We cover [b].\n"
+}
+
 test "an edit that adds a list keeps every line, and sets the clause apart" (drawn: Target) {
   target = Target { ..drawn, is_list: false }
   (above, original, below) = target.parts()
