@@ -170,6 +170,29 @@ test "erasing a heading's line leaves the next line's indentation as it was" {
   expect user.app.document.text == "{above}    We cover [b].\n"
 }
 
+test "a line that's erased or added with e changes no other line" (drawn: Target, choice: u8) {
+  target = Target { ..drawn, before: each(:on_another_line, :in_another_paragraph), is_list: false }
+  (above, original, below) = target.parts()
+  text = above + original + below
+  var user = Editor(text)
+  user.app.selected = wordings_in(above).size
+
+  steps_up = 1 + choice % original.count("\n")
+  at = (above + original).count("\n") - steps_up
+  _ = user.press("e" + "\x1b[A".repeat(steps_up) + "\x01")
+
+  var lines = text.split_inclusive('\n').map(line => copy line)
+  if each(true, false) {
+    _ = user.press("\x0b\x1b[3~\r")
+    _ = lines.remove(at)
+  } else {
+    _ = user.press("New\n\r")
+    lines.insert(at, "New{line_break_of(text)}")
+  }
+
+  expect user.app.document.text == lines.join("")
+}
+
 test "an edit that adds a list keeps every line, and sets the clause apart" (drawn: Target) {
   target = Target { ..drawn, is_list: false }
   (above, original, below) = target.parts()
