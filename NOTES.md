@@ -1,8 +1,5 @@
 # Notes
 
-## Open questions
-- Should `e` include the indentation of a clause's first line? In the middle of a paragraph it doesn't, and that indentation stays in the file. So if an indented heading is edited out there, its indentation is added to the next line's.
-
 ## Rules that must always hold
 1. No way of grouping my clause is missed, and none is made up.
 2. Readings that agree on every combination of conditions count as one.
@@ -31,7 +28,7 @@
 - An example has as few true conditions as it can.
 - A list gets a paragraph of its own, even if another clause shared its line. The words before the first condition go above it, and those after the last go below it, with their own line breaks and indentation. Those above get a colon, unless they end in `:`, `.`, `?` or `!`. A lone full stop, and commas or semicolons next to the list, are dropped.
 - A list starts at the left edge, unless a bulleted line below it would then read as one of its items. In that case it starts as far right as that bullet. A bullet is `-`, `*`, `•` or `–` before a space, and a tab counts as 8 columns.
-- An edit that makes a list sets it apart in the same way. The words above it keep their indentation, and a list with none above it starts as it was typed.
+- The draft for `e` includes the indentation of the clause's first line, if the clause starts that line. An edit that makes a list sets it apart as a rewrite does.
 - A list may be edited, and be any length. One whose lines or indentation no longer fit the form is unchecked, even if that's just a last item with no brackets. A paragraph is taken for a list if any line is just a list's heading, such as `- all of these:`, however that line came about.
 - Enter deletes whether or not the wording has been scrolled to its end. In a window that's too small to show any of the wording, it does nothing.
 - A deleted clause that has its lines to itself takes the blank lines on one side: those below the file's first clause, those above its last, and otherwise those on the side with fewer, or below if they're equal.

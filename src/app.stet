@@ -83,11 +83,11 @@ pub fn App.start_adding(edit self) {
 
 pub fn App.start_editing(edit self) {
   original = @selected_clause() else return
-  checked = Frozen.of(Document(original.text, [original]))
+  text = @document.shown(@selected)
   @mode = :writing(Draft {
-    text: original.text,
+    text,
     is_new: false,
-    checked,
+    checked: Frozen.of(Document(text, [original])),
     written: @document.written(@selected),
     line_break: @document.line_break(),
   })
@@ -97,7 +97,7 @@ pub fn App.start_editing(edit self) {
 pub fn App.new_wording(self) -> Text? {
   :writing(draft) = @mode else return none
   if unicode.trim(draft.text).is_empty() { return none }
-  if not draft.is_new and @selected_clause()?.text == draft.text { return none }
+  if not draft.is_new and @document.shown(@selected) == draft.text { return none }
   draft.text.trim_end()
 }
 
@@ -112,7 +112,7 @@ pub fn App.finish_writing(edit self) {
       @change_to(@document.adding(wording))
       @selected = first_added
     } else {
-      @change_to(@document.editing(@selected, written.trim_end()))
+      @change_to(@document.placing(@selected, written.trim_end()))
     }
   }
 

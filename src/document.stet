@@ -58,46 +58,36 @@ pub spec fn Document.keeps_other_clauses(self, index: Size, changed: [u8]) -> Bo
     and changed[changed.size - below.size..] == below
 }
 
+// A clause's margin and text, with the line endings that it has in the file.
+pub fn Document.written(self, index: Size) -> Str {
+  require index < @clauses.size
+
+  @text[@spans[index].start - @margin(index).size..@spans[index].end]
+}
+
+// The same, as it's shown and typed, with lines that end in LF.
+pub fn Document.shown(self, index: Size) -> Text {
+  require index < @clauses.size
+
+  @margin(index) + @clauses[index].text
+}
+
 // Replaces a clause and its margin with wording whose lines end in LF.
 pub fn Document.replacing(self, index: Size, wording: Str) -> Document {
   require index < @clauses.size
 
   claim @keeps_other_clauses(index, result.text.bytes)
 
-  original = @margin(index) + @written(index)
-  @placing(index, line_endings.restore(wording, original, @line_break()))
-}
-
-// Replaces a clause with an edited copy of `written(index)`.
-pub fn Document.editing(self, index: Size, edited: Str) -> Document {
-  require index < @clauses.size
-
-  claim @keeps_other_clauses(index, result.text.bytes)
-
-  // Unless there's a list to set apart, the space around the clause stays as it was too.
-  claim if not list_text.starts_with_list(edited)
-      and not list_text.has_list(@margin(index) + edited) {
-    result.text.bytes
-      == @text.bytes[..@spans[index].start] + edited.bytes + @text.bytes[@spans[index].end..]
-  }
-
-  // The draft had no margin, and one that was added to a list's first line would damage the list.
-  margin = if list_text.starts_with_list(edited) { "" } else { @margin(index) }
-  @placing(index, margin + edited)
-}
-
-// A clause's text, with the line endings that it has in the file.
-pub fn Document.written(self, index: Size) -> Str {
-  require index < @clauses.size
-
-  @text[@spans[index].start..@spans[index].end]
+  @placing(index, line_endings.restore(wording, @written(index), @line_break()))
 }
 
 // Puts `wording`, byte for byte, in place of a clause and its margin.
-fn Document.placing(self, index: Size, wording: Str) -> Document {
+pub fn Document.placing(self, index: Size, wording: Str) -> Document {
   require index < @clauses.size
 
   claim @keeps_other_clauses(index, result.text.bytes)
+
+  // Unless there's a list to set apart, the space around them stays as it was too.
   claim if not list_text.has_list(wording) {
     result.text.bytes
       == @text.bytes[..@spans[index].start - @margin(index).size]

@@ -80,8 +80,6 @@ fn line_text(line: Line, conditions: [Text]) -> Text {
 // Whether the text is meant as a list, even if an edit has damaged it.
 pub fn has_list(text: Str) -> Bool { text.lines().any(line => is_heading(line)) }
 
-pub fn starts_with_list(text: Str) -> Bool { is_heading(text.cut('\n').0) }
-
 // Returns the words above and below the list, or none if the text isn't one well-formed list.
 pub fn words_around_list(text: Str) -> Text? {
   lines = text.lines()

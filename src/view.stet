@@ -125,12 +125,10 @@ fn writer(edit app: App, rows: Size) {
 }
 
 fn deleter(edit app: App, columns: Size, rows: Size) {
-  selected = app.selected_clause() else return
-
   // One wide character has to fit within the panel's border, padding and scroll bar.
   is_readable = columns >= 7 and rows >= 3
   if is_readable {
-    deletion_panel(app.document.margin(app.selected) + selected.text)
+    deletion_panel(app.document.shown(app.selected))
   } else {
     ui.text("Enlarge the window first.", style: findings_view.bad)
   }

@@ -91,7 +91,7 @@ fn Target.parts(self) -> (Text, Text, Text) {
 
   (above, indentation): (Text, Str) = match if @is_list { :in_another_paragraph } else { @before } {
     :on_its_line => ("We pay [x]. {margin}", "")
-    :on_another_line => ("We pay [x].{ending}{margin}", "")
+    :on_another_line => ("We pay [x].{ending}", margin)
     :in_another_paragraph => ("\n", margin)
   }
 
@@ -202,12 +202,11 @@ test "an edit that adds a list keeps every line, and sets the clause apart" (dra
   _ = user.press("e\n{list}\r")
 
   line_break = line_break_of(text)
-  (upper, margin): (Text, Str) = match target.before {
+  upper: Text = match target.before {
     :on_its_line =>
-      (unicode.split_suffix_where(above, char => char.is_space()).0 + line_break.repeat(2), "")
-    :on_another_line =>
-      (above.trim_suffix(margins[target.margin]) + line_break, margins[target.margin])
-    :in_another_paragraph => (above, "")
+      unicode.split_suffix_where(above, char => char.is_space()).0 + line_break.repeat(2)
+    :on_another_line => above + line_break
+    :in_another_paragraph => above
   }
 
   lower: Text = match target.after {
@@ -217,13 +216,13 @@ test "an edit that adds a list keeps every line, and sets the clause apart" (dra
   }
 
   added = "\n{list}".replace("\n", line_break)
-  expect user.app.document.text == upper + margin + original + added + lower
+  expect user.app.document.text == upper + original + added + lower
 }
 
 test "a clause that's edited into a list keeps the indentation of the words above that" {
-  (words, saved) = each(("4. We cover:\n", "  4. We cover:\n"), ("", ""))
+  (keys, saved) = each(("\x7f".repeat(5) + ":\n", "  4. We cover:\n"), ("\x15", ""))
   var user = Editor("  3. We pay [a].\n  4. We cover [b].\n")
-  _ = user.press("\x1b[Be\x15{words}{list}\r")
+  _ = user.press("\x1b[Be{keys}{list}\r")
   expect user.app.document.text == "  3. We pay [a].\n\n{saved}{list}\n"
 }
 
