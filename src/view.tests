@@ -45,6 +45,13 @@ test "the first ambiguous clause is shown with its readings, and a case that sep
     """)
 }
 
+test "the next clause's case is shown, even if the last one's was scrolled" {
+  long = "the policyholder knew of the defect before the policy began, ".repeat(3)
+  text = "[a {long}] or [b {long}] and [c]\n\n[d {long}] or [e {long}] and [f]"
+  expect not screen_after(text, ["\t\t\x1b[F"]).contains("True:")
+  expect screen_after(text, ["\t\t\x1b[F", "n"]).contains("True: [d ")
+}
+
 test "a repeated condition appears once in a case" {
   expect screen_after("[a] or [b] unless [A]").contains("True: [a]\nFalse: [b]\n")
 }
