@@ -161,3 +161,43 @@ test "a draft doesn't look clear while any of its sentences has a problem" {
   var user = Editor("")
   expect user.press("a" + each("{problem} {clear}", "{clear} {problem}")).text().contains(title)
 }
+
+table Move         | keys: Str {
+  scroll           | "\t\t\x1b[F"
+  scroll_and_leave | "\t\t\x1b[F\t"
+  next             | "n"
+  down             | "\x1b[B"
+  up               | "\x1b[A"
+  right            | "\x1b[C"
+  tab              | "\t"
+}
+
+type Moves = List<Move> where it.size <= 8
+
+// The panel that a screen which was just opened would have for the editor's state.
+fn fresh_example(user: Editor, size: (Size, Size)) -> Text {
+  var fresh = Editor { app: user.app, session: ui.Session.new(size) }
+  example_in(fresh.press(""))
+}
+
+fn example_in(frame: tui.Frame) -> Text { between(frame.text(), "A case where it matters", "╰") }
+
+fn compared(user: Editor) -> List<Size> {
+  if user.app.mode is :choosing(current) {
+    [current.reading, current.rival]
+  } else {
+    [user.app.selected]
+  }
+}
+
+test "each new case is shown from its top, whatever was scrolled before" (moves: Moves) {
+  long = " and so on".repeat(8)
+  var user = Editor("[a{long}] or [b] and [c] or [d]\n\n[e{long}] or [f] and [g] or [h]")
+  user.session.resize((60, 20))
+  _ = user.press(each("", "\r"))
+  for move in moves {
+    before = compared(user)
+    frame = user.press(move.keys)
+    if compared(user) != before { expect example_in(frame) == fresh_example(user, (60, 20)) }
+  }
+}
