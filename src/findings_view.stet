@@ -127,6 +127,11 @@ pub fn example_panel(found: Analysis, example: Example, screen_rows: Size) {
       captioned("Covered by", good, () => numbered_reading(found, example.covered_by))
       captioned("Excluded by", bad, () => numbered_reading(found, example.excluded_by))
     })
+
+    compared = [example.covered_by, example.excluded_by].map(
+      index => found.parenthesized(found.readings[index])
+    )
+    if ui.has_changed("compared", compared.join("\n")) { ui.scroll_to("example", 0) }
   })
 }
 

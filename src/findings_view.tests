@@ -184,7 +184,7 @@ fn example_in(frame: tui.Frame) -> Text { between(frame.text(), "A case where it
 
 fn compared(user: Editor) -> List<Size> {
   if user.app.mode is :choosing(current) {
-    [current.reading, current.rival]
+    [current.reading, current.rival].sorted()  // Swapping the two leaves the same case.
   } else {
     [user.app.selected]
   }
