@@ -248,6 +248,10 @@ test "a blank or unchanged draft changes nothing" {
   expect app.mode is :browsing and not app.can_undo()
 }
 
+test "spaces at a draft's end are no change, so u takes back the one before" {
+  expect after(flood, ["ex\r", "e \r", "u"]).0.document.text == flood
+}
+
 test "d and Enter delete a clause" {
   expect after("[a]\n\n[b]\n", [down, "d\r"]).0.document.text == "[a]\n"
   expect screen_after("[a]\n\n[b]\n", [down, "d\rd\rd\r"]).contains("Press a to add a clause")
