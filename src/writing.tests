@@ -229,6 +229,10 @@ test "a clause that's edited into a list keeps the indentation of the words abov
 table Change | keys: Str {
   add        | "a[p] or [q] and [r]\r"
   edit_it    | "ex\r"
+  edit_back  | "ex\x7f\r"
+  pad        | "e \r"
+  end_line   | "e\n\r"
+  add_blank  | "a \r"
   rewrite    | "\r\r"
   delete     | "d\r"
   move_up    | "\x1b[A"
