@@ -138,7 +138,10 @@ pub fn App.undo(edit self) {
 }
 
 fn App.change_to(edit self, take changed: Document) {
-  @history.push(Version { document: @document, selected: @selected })
+  if changed.text != @document.text {
+    @history.push(Version { document: @document, selected: @selected })
+  }
+
   @document = Frozen.of(changed)
   @mode = :browsing
 }
