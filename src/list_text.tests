@@ -42,6 +42,8 @@ test "only the punctuation and spaces next to the list are dropped" {
     ("If ; ", "If:\n"),
     (", as agreed,\n  ", ", as agreed:\n"),
     (" Terms.\n", " Terms.\n"),
+    ("What is covered? ", "What is covered?\n"),
+    ("Note! ", "Note!\n"),
   )
   (ending, below) = each(
     (" .", ""),

@@ -78,8 +78,9 @@ test "wording that can't be saved is reported, and printed at the end" {
 test "with no file, the wording is printed at the end" {
   run_as_written()
   Env.arguments = []
-  Stdin.after(1s, "a[flood]\rq")
-  expect main() == 0 and Stdout.out.ends_with("[flood]\n")
+  typed = each("[flood]", "  [flood]\n\n  [storm]")
+  Stdin.after(1s, "a{typed}\rq")
+  expect main() == 0 and Stdout.out.ends_with("{typed}\n")
 }
 
 test "a draft is printed after Ctrl-C" {

@@ -14,6 +14,8 @@ test "a sentence isn't cut where it carries on" {
     "[a] or [b]\nAND [c]",
     "[a] or [b]\n, and [c]",
     "[a] or [b]. Unless [c]",
+    "[a] or [b] etc. , and [c]",
+    "[a] or [b] etc.\n; and [c]",
     "[a] or [b], e.g. in winter",
     "[a] or [b].\nc. unless [c]",
     "[a] or\né. [b]",

@@ -63,3 +63,19 @@ test "someone else's change after a failed save isn't overwritten" {
   file = updated(file, "[newer]")
   expect file.failure?.reason == :changed and io.read_text("policy.txt") == "[theirs]"
 }
+
+test "nor is one that puts back wording which once failed to save" {
+  Fs.free_bytes = 0
+  var file = updated(Storage.open("policy.txt"), "[a]")
+  Fs.free_bytes = 1 << 20
+  file = updated(file, "[b]")
+  io.save("policy.txt", "[a]")
+  file = updated(file, "[c]")
+  expect file.failure?.reason == :changed and io.read_text("policy.txt") == "[a]"
+}
+
+test "a file that can't be read isn't taken for a new one" {
+  io.save("policy.txt", "[old]")
+  Fs.read.answer_next(:failed(each(:denied, :other)))
+  expect Storage.open("policy.txt") fails io.Error { .. }
+}

@@ -52,6 +52,8 @@ test "the next clause's case is shown, even if the last one's was scrolled" {
   expect screen_after(text, ["\t\t\x1b[F", "n"]).contains("True: [d ")
 }
 
+expect screen_after("{flood}\n\n[a] or [b] and [c] or [d]\n\n[a] or [b]").contains(" 2 ambiguous,")
+
 test "a repeated condition appears once in a case" {
   expect screen_after("[a] or [b] unless [A]").contains("True: [a]\nFalse: [b]\n")
 }
