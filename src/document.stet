@@ -119,6 +119,9 @@ pub fn Document.placing(self, index: Size, wording: Str) -> Document {
 pub fn Document.margin(self, index: Size) -> Str {
   require index < @clauses.size
 
+  // So replacing it can't take a line break from above the clause.
+  claim not result.has('\n')
+
   @gap(index).cut_last('\n').1 else ""
 }
 
