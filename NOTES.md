@@ -1,5 +1,11 @@
 # Notes
 
+## Open questions
+- Should other indented lines below a list move it right, as bullets do? Today `in winter.` or `2. theft.` keeps its indentation below a list that starts at the left edge, where it can seem to belong to the last item. The list is still green.
+- Should a sentence that's itself a bullet keep its list inside that bullet? Today `- [a] or [b]` becomes a line `-:` with the list below it, and an indented bullet's list moves out to the left edge.
+- Should more words get the warning that "not" does? Today "Exceptions:", "anything other than" and "provided that" get none, so such a clause can be green. A longer list would give more false alarms.
+- Should [Maße] and [Masse] be two conditions? Today they're one, since both are MASSE in capitals, and that can hide a reading. Telling them apart would also make [Straße] and [STRASSE] two.
+
 ## Rules that must always hold
 1. No way of grouping my clause is missed, and none is made up.
 2. Readings that agree on every combination of conditions count as one.
@@ -18,7 +24,7 @@
 - A sentence is checked if it has up to 8 conditions, counting repeats.
 - Commas and semicolons settle no grouping.
 - Differently worded conditions are independent, so an example may have both [under 18] and [over 65].
-- Conditions that differ only in capitals or spacing are the same condition. Each mention keeps its own wording in a list, apart from spaces at its ends and line breaks, which become a space.
+- Conditions that differ only in capitals, or in how much space is around their words, are the same condition. Each mention keeps its own wording in a list, apart from spaces at its ends and line breaks, which become a space.
 - Between two conditions there's exactly one connecting word. Anything else, such as "and not", "and/or" or a parenthesis, leaves the clause unchecked, as do unmatched or empty brackets.
 - "Covered" means that the bracketed conditions are met, even after "We don't cover". Such a clause gets a warning and counts as partly checked, going by a fixed list of English words.
 - A blank line ends a clause. After a condition, so does a `.`, `?` or `!` before a space, unless what follows is in lower case, a comma, a semicolon or a connecting word. A line break alone never does.
@@ -33,7 +39,7 @@
 - Enter deletes whether or not the wording has been scrolled to its end. In a window that's too small to show any of the wording, it does nothing.
 - A deleted clause that has its lines to itself takes the blank lines on one side: those below the file's first clause, those above its last, and otherwise those on the side with fewer, or below if they're equal.
 - If another clause follows a deleted one on its line, it moves to where that began. If one only comes before, the space between them goes, and the spaces and line ending after the deleted one stay.
-- A new clause goes at the end of the file, and starts a line and a paragraph of its own. Spaces and line breaks at the end of a draft are dropped, and a blank draft changes nothing. Undo goes back to when the editor was started.
+- A new clause goes at the end of the file, and starts a line and a paragraph of its own. Spaces and line breaks at the end of a draft are dropped, and a blank draft changes nothing. Undo goes back to when the editor was started, and skips an edit that left the wording as it was.
 - A file has to be UTF-8. If it has CR LF line endings, new lines get them too, and a line that a rewrite or an edit keeps has the ending that it had.
 - A file that someone else has changed isn't overwritten. A failed save is shown, and tried again at the next change and on leaving. If it still fails, the wording is printed and the exit code is 1.
 - A draft that's interrupted by Ctrl-C or a signal is printed, and not saved.
