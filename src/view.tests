@@ -162,6 +162,79 @@ test "the next item of the user's own list doesn't become an item of the new one
   expect verdicts(expected) == ["list"] and preview_of(text) == expected
 }
 
+// Choosing the first reading saves `expected`, which was previewed and is one green list, and u
+// brings the original back.
+fn check_saved(text: Str, expected: Str) {
+  expect after(text, ["\r", "\r"]).0.document.text == expected
+  expect preview_of(text) == expected.replace("\t", " ".repeat(8))
+  expect verdicts(expected) == ["list"]
+  expect after(text, ["\r", "\r", "u"]).0.document.text == text
+}
+
+test "a list stays inside its item, and the next item stays outside the list" {
+  (first, second) = each(("(a)", "(b)"), ("1.", "2."), ("-", "-"))
+  check_saved(
+    "We cover:\n    {first} loss from [flood] and [storm]\n    {second} theft.",
+    """
+      We cover:
+          {first} loss from:
+              - all of these:
+                  - [flood]
+                  - [storm]
+          {second} theft.
+      """,
+  )
+}
+
+test "a list moves as far right as the line just below it" {
+  check_saved(
+    "We cover [flood] and [storm]\n      in winter.",
+    """
+      We cover:
+            - all of these:
+                - [flood]
+                - [storm]
+            in winter.
+      """,
+  )
+}
+
+test "words that followed the last condition start as far right as the list" {
+  check_saved(
+    "1. We cover [fire] or [smoke] up to £500.",
+    """
+      1. We cover:
+          - at least one of these:
+              - [fire]
+              - [smoke]
+          up to £500.
+      """,
+  )
+  check_saved(
+    "We cover [fire] or [smoke] up to £500.",
+    """
+      We cover:
+      - at least one of these:
+          - [fire]
+          - [smoke]
+      up to £500.
+      """,
+  )
+}
+
+test "a sentence that began in mid-line is measured from the left edge" {
+  (label, margin) = each(("", ""), ("2. ", "    "))
+  list = "\n- all of these:\n    - [b]\n    - [c]".replace("\n", "\n{margin}")
+  expect after("  1. We pay [a]. {label}We pay [b] and [c].", [down, "\r", "\r"]).0.document.text
+    == "  1. We pay [a].\n\n{label}We pay:{list}"
+}
+
+test "a list that was saved with the next item inside it is unchecked" {
+  list = "- all of these:\n    - [flood]\n    - [storm]"
+  expect verdicts("We cover:\n    (a) loss from:\n{list}\n    (b) theft.") == ["unchecked"]
+  expect verdicts("1. We cover:\n{list}\nin winter.") == ["list"]
+}
+
 test "the preview shows a heading that's indented by a tab, or far to the right" {
   expect preview_of("\tHome policy\n{flood}").starts_with("        Home policy\nWe cover:\n")
   expect preview_of(" ".repeat(60) + "Home policy\n{flood}").contains("Home policy\nWe cover:\n")
