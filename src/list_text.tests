@@ -1,4 +1,4 @@
-import ./reader { bracketed, first_list, list_covers }
+import ./reader { bracketed, first_list, list_covers, parents_of }
 import ./samples { Link, Links, analyzed, case_for, chain, every_chain, every_combination }
 
 fn rewritten(text: Str, reading: Size = 0) -> Text {
@@ -82,23 +82,33 @@ test "so does that of a long sentence, or one with repeats" (links: Links, choic
 type Spaces = Int where 0 <= it <= 12
 data OtherLine { spaces: Spaces, space: u8, start: u8 }
 
-fn OtherLine.written(self) -> Text {
-  " ".repeat(@spaces)
-    + ["", "", "\t", "\u{a0}"][@space % 4]
-    + ["", "- ", "* ", "• ", "–\t", "-5 "][@start % 6]
-    + "theft"
+const bullets = ["- ", "* ", "• ", "–\t"]
+const labels = ["2. ", "4.1. ", "B. ", "iv. ", "(a) ", "(2) ", "(IV)\u{a0}"]
+const other_starts = ["", "-5 ", "2 ", "A ", "(or) ", "e.g. "]
+
+fn OtherLine.beginning(self) -> Str {
+  starts = bullets[..] + labels[..] + other_starts[..]
+  starts[@start % starts.size]
 }
+
+fn OtherLine.margin(self) -> Text { " ".repeat(@spaces) + ["", "", "\t", "\u{a0}"][@space % 4] }
+fn OtherLine.width(self) -> Int { @spaces + [0, 0, 8, 1][@space % 4] }
+fn OtherLine.written(self) -> Text { "{@margin()}{@beginning()}theft" }
+
+fn lines_above(lines: [OtherLine]) -> Text { lines.map(line => "{line.written()}\n").join("") }
+fn lines_below(lines: [OtherLine]) -> Text { lines.map(line => "\n{line.written()}").join("") }
 
 type Joined = List<Link> where 1 <= it.size <= 4
 
 test "the lines around a list add nothing to it, however they're indented" (
   above: List<OtherLine>,
+  own: OtherLine,
   links: Joined,
   below: List<OtherLine>,
   choice: u16,
 ) {
-  opening = above.map(line => "{line.written()}\n").join("")
-  ending = each("", " in full", " - in full") + below.map(line => "\n{line.written()}").join("")
+  opening = lines_above(above) + own.margin() + own.beginning() + each("", "loss from ")
+  ending = each("", " in full", " - in full") + lines_below(below)
   reading = choice % analyzed(chain(links)).readings.size
   text = rewritten(opening + chain(links) + ending, reading)
   for tab_width in [2, 4, 8] {
@@ -106,6 +116,29 @@ test "the lines around a list add nothing to it, however they're indented" (
   }
 
   expect words_around_list(text) is not none
+}
+
+test "a list is inside each item that its sentence was in" (
+  above: List<OtherLine>,
+  own: OtherLine,
+  below: List<OtherLine>,
+) {
+  ending = each("", " in full") + lines_below(below)
+  text = "{lines_above(above)}{own.written()} from [a] or [b]{ending}"
+  var items = parents_of("[a]", text)
+  if not other_starts.has(own.beginning()) { items.push(above.size) }
+
+  expect Set.of(parents_of("of these:", rewritten(text))).has_all(Set.of(items))
+}
+
+test "a list is refused just if the next line is further right than its first" (
+  spaces: Spaces,
+  next: OtherLine,
+  later: List<OtherLine>,
+) {
+  margin = " ".repeat(spaces)
+  text = "{margin}- all of these:\n{margin}    - [a]" + lines_below([next] + later)
+  expect (words_around_list(text) is none) == (next.width() > spaces)
 }
 
 expect words_around_list("If:\n- all of these:\n  - [a]\n  - not [b]\nwe pay.") == "If: we pay."

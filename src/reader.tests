@@ -57,19 +57,35 @@ fn is_met(lines: [Str], at: Int, truths: [Bool]) -> Bool {
   }
 }
 
-// The first list in a text, without the indentation of its heading. It has each bulleted line down
-// to the first line that's no further right than that heading, where a tab is `tab_width` wide.
+fn spaced_lines(text: Str, tab_width: Size) -> List<Text> {
+  text.lines().map(line => line.replace("\t", " ".repeat(tab_width)).replace("\u{a0}", " "))
+}
+
+// The first list in a text, without the indentation of its heading. It has each line down to the
+// first that's no further right than that heading, where a tab is `tab_width` wide.
 pub fn first_list(text: Str, tab_width: Size) -> Text {
-  lines = text.lines().map(line => line.replace("\t", " ".repeat(tab_width)).replace("\u{a0}", " "))
+  lines = spaced_lines(text, tab_width)
   start = lines.find_where(line => line.ends_with("of these:")) else panic("it has no list")
   margin = " ".repeat(lines[start].bytes.skip(0, " "))
   var list = copy lines[start].trim_prefix(margin)
   for line in lines[start + 1..] {
     if not line.starts_with("{margin} ") { break }
-    if line.words().first() is some("-" | "*" | "•" | "–") {
-      list.add("\n" + line.trim_prefix(margin))
-    }
+    list.add("\n" + line.trim_prefix(margin))
   }
 
   list
+}
+
+// The numbers of the lines that the first one with `words` is indented below, from the nearest up.
+pub fn parents_of(words: Str, text: Str) -> List<Int> {
+  lines = spaced_lines(text, 8)
+  margins = lines.map(line => line.bytes.skip(0, " "))
+  var at = lines.find_where(line => line.contains(words)) else panic("{words} is missing")
+  var parents = List<Int>()
+  while margins[..at].find_last_where(margin => margin < margins[at]) is some(parent) {
+    parents.push(parent)
+    at = parent
+  }
+
+  parents
 }
