@@ -1,7 +1,6 @@
 # Notes
 
 ## Open questions
-- Should other indented lines below a list move it right, as bullets do? Today `in winter.` or `2. theft.` keeps its indentation below a list that starts at the left edge, where it can seem to belong to the last item. The list is still green.
 - Should a sentence that's itself a bullet keep its list inside that bullet? Today `- [a] or [b]` becomes a line `-:` with the list below it, and an indented bullet's list moves out to the left edge.
 - Should more words get the warning that "not" does? Today "Exceptions:", "anything other than" and "provided that" get none, so such a clause can be green. A longer list would give more false alarms.
 - Should [Maße] and [Masse] be two conditions? Today they're one, since both are MASSE in capitals, and that can hide a reading. Telling them apart would also make [Straße] and [STRASSE] two.
@@ -18,6 +17,7 @@
 9. Choosing a reading never joins, drops or changes my lines above and below the conditions, apart from the punctuation and spaces next to the list.
 10. Nothing is deleted until I've been able to read all of it, and have agreed.
 11. Deleting a clause changes no line of wording that the clause isn't on.
+12. None of my other lines ever reads as part of a rewritten list, and the list never leaves the item that its sentence was in.
 
 ## Other rules
 - "A unless B" means A and not B.
@@ -32,10 +32,12 @@
 - After a sentence's end, a line with a lower-case label such as `b.` starts a new clause if the words after the label would.
 - Text with no brackets is kept and listed, but isn't checked. A sentence with one condition isn't rewritten.
 - An example has as few true conditions as it can.
-- A list gets a paragraph of its own, even if another clause shared its line. The words before the first condition go above it, and those after the last go below it, with their own line breaks and indentation. Those above get a colon, unless they end in `:`, `.`, `?` or `!`. A lone full stop, and commas or semicolons next to the list, are dropped.
-- A list starts at the left edge, unless a bulleted line below it would then read as one of its items. In that case it starts as far right as that bullet. A bullet is `-`, `*`, `•` or `–` before a space, and a tab counts as 8 columns.
+- A list gets a paragraph of its own, even if another clause shared its line. The words before the first condition go above it, and those after the last go below it, with their own line breaks and indentation. Those above get a colon, unless they end in `:`, `.`, `?` or `!`. A line such as `- none of these` is left with no colon, even one that it had, so that it isn't taken for the list's heading. A lone full stop, and commas or semicolons next to the list, are dropped.
+- A list starts as far right as the line that held its first condition, and four columns further if that line starts with a bullet or a label. A sentence that began in mid-line moves to the left edge, and is measured from there.
+- Words that followed the last condition on its line start as far right as the list. Lines that I broke myself keep their indentation, and if the one just below the list would be further right than the list's first line, the list moves right to match it.
+- For a list's layout, a bullet is `-`, `*`, `•` or `–`, and a label has a full stop or is in parentheses, as in `(a)`. Either needs a space after it. A tab counts as 8 columns, and a list is indented with spaces.
 - The draft for `e` includes the indentation of the clause's first line, if the clause starts that line. An edit that makes a list sets it apart as a rewrite does.
-- A list may be edited, and be any length. One whose lines or indentation no longer fit the form is unchecked, even if that's just a last item with no brackets. A paragraph is taken for a list if any line is just a list's heading, such as `- all of these:`, however that line came about.
+- A list may be edited, and be any length. One whose lines or indentation no longer fit the form is unchecked, even if that's just a last item with no brackets. So is one where the next line of its clause is further right than its first line. A paragraph is taken for a list if any line is just a list's heading, such as `- all of these:`, however that line came about.
 - Enter deletes whether or not the wording has been scrolled to its end. In a window that's too small to show any of the wording, it does nothing.
 - A deleted clause that has its lines to itself takes the blank lines on one side: those below the file's first clause, those above its last, and otherwise those on the side with fewer, or below if they're equal.
 - If another clause follows a deleted one on its line, it moves to where that began. If one only comes before, the space between them goes, and the spaces and line ending after the deleted one stay.

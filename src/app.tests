@@ -2,6 +2,7 @@ type Pick = Int where 0 <= it < 4
 data Line { indentation: Pick, words: Pick, ending: Pick }
 
 fn Line.margin(self) -> Str { ["", "  ", "\t", "\u{a0} "][@indentation] }
+fn Line.width(self) -> Int { [0, 2, 8, 2][@indentation] }
 
 fn Line.holding(self, words: Str) -> Text {
   "{@margin()}{words}" + ["\n", "\r\n", "  \n", " \r\n"][@ending]
@@ -35,11 +36,9 @@ test "a rewrite keeps every byte of the lines above and below the conditions" (l
   app.start_choosing()
   app.rewrite()
 
-  // The list is as far right as any bullet that would otherwise be inside it.
-  end = layout.below.find_where(line => line.indentation == 0) else layout.below.size
-  widths =
-    layout.below[..end].filter(line => line.words == 2).map(line => [0, 2, 8, 2][line.indentation])
-  margin = " ".repeat(widths.max() else 0)
+  // The list is as far right as its sentence's line, and as the line below it.
+  next = layout.below.first() else layout.last
+  margin = " ".repeat(max(layout.conditions.width(), next.width()))
 
   // The line break after the conditions is next to the list, and may be of either kind.
   line_break = if text.contains("\r\n") { "\r\n" } else { "\n" }

@@ -80,7 +80,8 @@ fn explanation(obstacle: Obstacle) -> Text {
       "It has {count} conditions, and at most {max_conditions} can be checked. Try splitting it."
     :mistake(mistake) => mistake.advice()
     :damaged_list =>
-      "A list needs one heading or [condition] on each line, indented below its heading."
+      "A list needs one heading or [condition] on each line, indented below its heading. "
+        + "The line after it can't be further right than its first line."
   }
 }
 

@@ -2,6 +2,7 @@
 import unicode
 import ./analysis { Analysis }
 import ./grouping { Grouping }
+import ./markers
 import ./outline { Heading, Line }
 import ./sentence { is_pause }
 
@@ -17,42 +18,49 @@ table heading_text(heading: Heading, is_negated: Bool) -> Str {
   :any_of | true  => "none of these:"
 }
 
+// The words after the last condition. They have a margin if they start a line of their own.
+data Trailer { margin: Str?, words: Str }
+
 // `margin` is any indentation that the sentence has in the file, before its own text.
 pub fn rewrite(found: Analysis, reading: Grouping, margin: Str = "") -> Text {
-  var lines = List<Text>()
-  (opening, _) = unicode.split_suffix_where(found.sentence.opening, is_pause)
-  if opening.bytes.last() is some(last) {
-    colon = if last is ':' | '.' | '?' | '!' { "" } else { ":" }
-    lines.push("{margin}{opening}{colon}")
-  }
-
-  // The lines below keep their indentation, so the list moves right until it takes in none of them.
+  opening = margin + found.sentence.opening
+  lead = last_line(opening)
   below = words_below(found.sentence.ending)
-  list_margin = " ".repeat(bullets_within(0, below?.lines() else []).max() else 0)
-  for line in outline.lay_out(reading) {
-    lines.push(list_margin + line_text(line, found.sentence.conditions))
+
+  // The list stays inside the item that `lead` starts. The lines below keep their indentation, so
+  // it moves right until it takes in none of them.
+  own_column = indentation(lead) + if markers.starts_item(lead) { indent.size } else { 0 }
+  list_margin = " ".repeat(max(own_column, indentation(below?.margin else "")))
+
+  var lines =
+    outline.lay_out(reading).map(line => list_margin + line_text(line, found.sentence.conditions))
+  if below is some(trailer) {
+    lines.push((trailer.margin else list_margin) + trailer.words)
   }
 
-  if below is some(words) { lines.push(words) }
-  lines.join("\n")
+  words_above(opening) + lines.join("\n")
 }
 
-// Of the lines below a list whose heading is indented by `margin`, the indentation of each that
-// would read as one of its items. The list ends at a line that's no further right than its heading.
-fn bullets_within(margin: Int, below: [Str]) -> List<Int> {
-  end = below.find_where(line => indentation(line) <= margin) else below.size
-  below[..end].filter(line => has_bullet(line)).map(line => indentation(line))
-}
+fn last_line(text: Str) -> Str { text.cut_last('\n').1 else text }
 
 fn indentation(line: Str) -> Int {
   (space, _) = unicode.split_prefix_where(line, char => char.is_space())
   unicode.display_width(space.replace("\t", " ".repeat(widest_tab)))
 }
 
-fn has_bullet(line: Str) -> Bool { unicode.words(line).first() is some("-" | "*" | "•" | "–") }
+// Whole lines, with a colon in place of the punctuation and spaces next to the list.
+fn words_above(opening: Str) -> Text {
+  (words, _) = unicode.split_suffix_where(opening, is_pause)
+  last = words.bytes.last() else return ""
+  introduction = words + if last is ':' | '.' | '?' | '!' { "" } else { ":" }
 
-// Drops the punctuation and spaces next to the list. Words that start a line keep its indentation.
-fn words_below(ending: Str) -> Text? {
+  // With its colon, the user's own "- none of these:" would be taken for the list's first line.
+  if is_heading(last_line(introduction)) { return introduction.trim_suffix(":") + "\n" }
+  introduction + "\n"
+}
+
+// Drops the punctuation and spaces next to the list.
+fn words_below(ending: Str) -> Trailer? {
   if unicode.trim_where(ending, is_pause) is "" | "." { return none }
 
   var words = unicode.split_prefix_where(ending, is_pause).1
@@ -62,9 +70,8 @@ fn words_below(ending: Str) -> Text? {
   }
 
   dropped = ending[..ending.size - words.size]
-  (margin, _) =
-    unicode.split_prefix_where(dropped.cut_last('\n').1 else "", char => char.is_space())
-  margin + words
+  line = dropped.cut_last('\n').1 else return Trailer { margin: none, words }
+  Trailer { margin: unicode.split_prefix_where(line, char => char.is_space()).0, words }
 }
 
 fn line_text(line: Line, conditions: [Text]) -> Text {
@@ -86,7 +93,9 @@ pub fn words_around_list(text: Str) -> Text? {
   start = try lines.find_where(line => is_heading(line))
   last = try lines.find_last_where(line => is_heading(line) or is_condition(line))
   below = lines[last + 1..]
-  if not bullets_within(indentation(lines[start]), below).is_empty() { return none }
+
+  // A line that's further right than the list's first would read as part of the list.
+  if below.first() is some(next) and indentation(next) > indentation(lines[start]) { return none }
 
   around = (lines[..start] + below).join(" ")
   if around.has('[') or around.has(']') or not is_well_nested(lines[start..last + 1]) {

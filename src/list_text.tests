@@ -6,6 +6,12 @@ fn rewritten(text: Str, reading: Size = 0) -> Text {
   rewrite(found, found.readings[reading])
 }
 
+// The list for "[a] or [b]".
+fn either_at(column: Int) -> Text {
+  margin = " ".repeat(column)
+  "{margin}- at least one of these:\n{margin}    - [a]\n{margin}    - [b]"
+}
+
 expect rewritten("We cover [flood] or [storm] and [the home is occupied].", 1) == """
   We cover:
   - all of these:
@@ -37,24 +43,31 @@ expect rewritten("Cover: [fire] unless [arson] or [war]") == """
   """
 
 test "only the punctuation and spaces next to the list are dropped" {
-  (opening, above) = each(
-    ("  ", ""),
-    ("If ; ", "If:\n"),
-    (", as agreed,\n  ", ", as agreed:\n"),
-    (" Terms.\n", " Terms.\n"),
-    ("What is covered? ", "What is covered?\n"),
-    ("Note! ", "Note!\n"),
+  (opening, above, own_column) = each(
+    ("  ", "", 2),
+    ("If ; ", "If:\n", 0),
+    (", as agreed,\n  ", ", as agreed:\n", 2),
+    (" Terms.\n", " Terms.\n", 0),
+    ("What is covered? ", "What is covered?\n", 0),
+    ("Note! ", "Note!\n", 0),
   )
-  (ending, below) = each(
-    (" .", ""),
-    (";\n.,", ""),
-    (". and more", "\nand more"),
-    (".\n  and more", "\n  and more"),
-    (",\n\t; we pay;", "\n\twe pay;"),
-    ("...", "\n..."),
+  own_margin = " ".repeat(own_column)
+  (ending, below, next_column) = each(
+    (" .", "", 0),
+    (";\n.,", "", 0),
+    (". and more", "\n{own_margin}and more", 0),
+    (".\n  and more", "\n  and more", 2),
+    (",\n\t; we pay;", "\n\twe pay;", 8),
+    ("...", "\n{own_margin}...", 0),
   )
   expect rewritten("{opening}[a] or [b]{ending}")
-    == "{above}- at least one of these:\n    - [a]\n    - [b]{below}"
+    == above + either_at(max(own_column, next_column)) + below
+}
+
+test "the user's own words don't become the list's heading" {
+  words = "- " + each("all", "not all", "at least one", "none") + " of these"
+  opening = words + each(" ", ": ", "\n    ")
+  expect rewritten("{opening}[a] or [b]") == "{words}\n{either_at(4)}"
 }
 
 fn check_rewrite(found: Analysis, reading: Grouping, names: Size, original: Str) {
@@ -129,6 +142,21 @@ test "a list is inside each item that its sentence was in" (
   if not other_starts.has(own.beginning()) { items.push(above.size) }
 
   expect Set.of(parents_of("of these:", rewritten(text))).has_all(Set.of(items))
+}
+
+test "a list starts where its line did, further in if that's an item, or at the next line" (
+  above: List<OtherLine>,
+  own: OtherLine,
+  below: List<OtherLine>,
+) {
+  opening = lines_above(above) + own.written()
+  own_column = own.width() + if other_starts.has(own.beginning()) { 0 } else { 4 }
+  column = max(own_column, below.first()?.width() else 0)
+  sentence = "{opening} [a] or" + each(" ", "\n", "\n\t\t") + "[b]"
+  expect rewritten(sentence + lines_below(below))
+    == "{opening}:\n{either_at(column)}{lines_below(below)}"
+  expect rewritten("{sentence} in full{lines_below(below)}")
+    == "{opening}:\n{either_at(own_column)}\n{" ".repeat(own_column)}in full{lines_below(below)}"
 }
 
 test "a list is refused just if the next line is further right than its first" (

@@ -2,6 +2,7 @@
 import unicode
 import ./grouping { Connective }
 import ./list_text
+import ./markers { is_label }
 
 pub data Span { start: Size, end: Size }
 
@@ -99,14 +100,4 @@ fn ends_in_line_label(text: Str) -> Bool {
   (before, word) = unicode.split_suffix_where(text, char => not char.is_space())
   (_, space) = unicode.split_suffix_where(before, char => char.is_space())
   space.has('\n') and is_label(word)
-}
-
-// A number such as 2 or 4.1, one letter or a Roman numeral, and then a full stop.
-fn is_label(word: Str) -> Bool {
-  name = word.strip_suffix(".") else return false
-  if name.is_empty() { return false }
-
-  name.split('.').all(part => not part.is_empty() and part.chars.all(unicode.is_digit))
-    or (name.char_count() == 1 and name.chars.all(unicode.is_letter))
-    or name.chars.all(char => char.lower_ascii() is 'i' | 'v' | 'x')
 }

@@ -128,10 +128,10 @@ const wrapped = "  4. Terms apply.\n     We cover [fire] or [smoke] up to the\n 
 const wrapped_list = """
     4. Terms apply.
        We cover:
-  - at least one of these:
-      - [fire]
-      - [smoke]
-  up to the
+       - at least one of these:
+           - [fire]
+           - [smoke]
+       up to the
        limit shown.
   """
 
@@ -146,20 +146,6 @@ test "indentation is kept in the middle of a paragraph too" {
   expect after(text, [down, "\r", "\r"]).0.document.text
     == "  3. We pay [a].\n\n{wrapped_list}\n\n  5. We pay [b]."
   expect preview_of(text, 1) == wrapped_list
-}
-
-test "the next item of the user's own list doesn't become an item of the new one" {
-  text = "We cover:\n    - loss from [flood] and [storm]\n    - theft"
-  expected = """
-    We cover:
-        - loss from:
-        - all of these:
-            - [flood]
-            - [storm]
-        - theft
-    """
-  expect after(text, ["\r", "\r"]).0.document.text == expected
-  expect verdicts(expected) == ["list"] and preview_of(text) == expected
 }
 
 // Choosing the first reading saves `expected`, which was previewed and is one green list, and u
@@ -183,6 +169,14 @@ test "a list stays inside its item, and the next item stays outside the list" {
                   - [storm]
           {second} theft.
       """,
+  )
+}
+
+test "a tab counts as 8 columns, and a list is indented with spaces" {
+  check_saved(
+    "\t- loss from [flood] and [storm]\n\t- theft",
+    "\t- loss from:\n            - all of these:\n                - [flood]\n"
+      + "                - [storm]\n\t- theft",
   )
 }
 
@@ -231,7 +225,8 @@ test "a sentence that began in mid-line is measured from the left edge" {
 
 test "a list that was saved with the next item inside it is unchecked" {
   list = "- all of these:\n    - [flood]\n    - [storm]"
-  expect verdicts("We cover:\n    (a) loss from:\n{list}\n    (b) theft.") == ["unchecked"]
+  saved = "We cover:\n    (a) loss from:\n{list}\n    (b) theft."
+  expect verdicts(saved) == ["unchecked"] and screen_after(saved).contains("further right")
   expect verdicts("1. We cover:\n{list}\nin winter.") == ["list"]
 }
 
