@@ -223,6 +223,49 @@ test "a sentence that began in mid-line is measured from the left edge" {
     == "  1. We pay [a].\n\n{label}We pay:{list}"
 }
 
+test "a bullet that holds only the conditions gives way to the list" {
+  check_saved("- [flood] or [storm]", "- at least one of these:\n    - [flood]\n    - [storm]")
+  check_saved(
+    "Perils:\n  - fire;\n  - [flood] or [storm]\n  - theft",
+    """
+      Perils:
+        - fire;
+        - at least one of these:
+            - [flood]
+            - [storm]
+        - theft
+      """,
+  )
+}
+
+test "a bullet with words after the conditions stays, and gets no colon" {
+  check_saved(
+    "Perils:\n  - fire\n  - [flood] or [storm] in winter",
+    """
+      Perils:
+        - fire
+        -
+            - at least one of these:
+                - [flood]
+                - [storm]
+            in winter
+      """,
+  )
+}
+
+test "a label that holds only the conditions stays, and gets no colon" {
+  check_saved(
+    "(a) [flood] or [storm]\n(b) theft",
+    """
+      (a)
+          - at least one of these:
+              - [flood]
+              - [storm]
+      (b) theft
+      """,
+  )
+}
+
 test "a list that was saved with the next item inside it is unchecked" {
   list = "- all of these:\n    - [flood]\n    - [storm]"
   saved = "We cover:\n    (a) loss from:\n{list}\n    (b) theft."
