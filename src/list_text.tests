@@ -159,6 +159,30 @@ test "a list starts where its line did, further in if that's an item, or at the 
     == "{opening}:\n{either_at(own_column)}\n{" ".repeat(own_column)}in full{lines_below(below)}"
 }
 
+test "an item with no words before its conditions is still one item, and keeps its own words" (
+  above: List<OtherLine>,
+  own: OtherLine,
+  below: List<OtherLine>,
+) {
+  marker = each(bullets[..] + labels[..])
+  (after, pause) = (each("", " in winter"), each("", ";"))
+  item = "{own.margin()}{marker}[a] or" + each(" ", "\n\t\t") + "[b]{after}{pause}"
+  next_column = below.first()?.width() else 0
+  kept = "{own.margin()}{unicode.trim(marker)}\n"
+  inner = own.width() + 4
+
+  expected = if after != "" {
+    "{kept}{either_at(inner)}\n{" ".repeat(inner)}in winter{pause}"
+  } else if labels.has(marker) or next_column > own.width() {
+    kept + either_at(max(inner, next_column))
+  } else {
+    either_at(own.width())
+  }
+
+  expect rewritten(lines_above(above) + item + lines_below(below))
+    == lines_above(above) + expected + lines_below(below)
+}
+
 test "a list is refused just if the next line is further right than its first" (
   spaces: Spaces,
   next: OtherLine,
