@@ -1,7 +1,6 @@
 # Notes
 
 ## Open questions
-- Should a sentence that's itself a bullet keep its list inside that bullet? Today `- [a] or [b]` becomes a line `-:` with the list below it, and an indented bullet's list moves out to the left edge.
 - Should more words get the warning that "not" does? Today "Exceptions:", "anything other than" and "provided that" get none, so such a clause can be green. A longer list would give more false alarms.
 - Should [Maße] and [Masse] be two conditions? Today they're one, since both are MASSE in capitals, and that can hide a reading. Telling them apart would also make [Straße] and [STRASSE] two.
 
@@ -32,9 +31,11 @@
 - After a sentence's end, a line with a lower-case label such as `b.` starts a new clause if the words after the label would.
 - Text with no brackets is kept and listed, but isn't checked. A sentence with one condition isn't rewritten.
 - An example has as few true conditions as it can.
-- A list gets a paragraph of its own, even if another clause shared its line. The words before the first condition go above it, and those after the last go below it, with their own line breaks and indentation. Those above get a colon, unless they end in `:`, `.`, `?` or `!`. A line such as `- none of these` is left with no colon, even one that it had, so that it isn't taken for the list's heading. A lone full stop, and commas or semicolons next to the list, are dropped.
+- A list gets a paragraph of its own, even if another clause shared its line. The words before the first condition go above it, and those after the last go below it, with their own line breaks and indentation. Those above get a colon, unless they end in `:`, `.`, `?` or `!`, or their last line has only bullets and labels. A line such as `- none of these` is left with no colon, even one that it had, so that it isn't taken for the list's heading. A lone full stop, and commas or semicolons next to the list, are dropped.
 - A list starts as far right as the line that held its first condition, and four columns further if that line starts with a bullet or a label. A sentence that began in mid-line moves to the left edge, and is measured from there.
 - Words that followed the last condition on its line start as far right as the list. Lines that I broke myself keep their indentation, and if the one just below the list would be further right than the list's first line, the list moves right to match it.
+- A bullet that holds only the conditions gives way to the list, whose first line takes its place and its indentation. The lines above it then stay exactly as they are. A label never gives way, and nor does a bullet on a line above the first condition.
+- The clause's words after the conditions are the bullet's own if they share the last condition's line, or start on the next line further right than the bullet. Such a bullet stays.
 - For a list's layout, a bullet is `-`, `*`, `•` or `–`, and a label has a full stop or is in parentheses, as in `(a)`. Either needs a space after it. A tab counts as 8 columns, and a list is indented with spaces.
 - The draft for `e` includes the indentation of the clause's first line, if the clause starts that line. An edit that makes a list sets it apart as a rewrite does.
 - A list may be edited, and be any length. One whose lines or indentation no longer fit the form is unchecked, even if that's just a last item with no brackets. So is one where the next line of its clause is further right than its first line. A paragraph is taken for a list if any line is just a list's heading, such as `- all of these:`, however that line came about.

@@ -27,18 +27,33 @@ pub fn rewrite(found: Analysis, reading: Grouping, margin: Str = "") -> Text {
   lead = last_line(opening)
   below = words_below(found.sentence.ending)
 
-  // The list stays inside the item that `lead` starts. The lines below keep their indentation, so
-  // it moves right until it takes in none of them.
-  own_column = indentation(lead) + if markers.starts_item(lead) { indent.size } else { 0 }
-  list_margin = " ".repeat(max(own_column, indentation(below?.margin else "")))
+  (above, column): (Text, Int) = if gives_way(lead, below) {
+    (opening.trim_suffix(lead), indentation(lead))
+  } else {
+    // The list stays inside any item that `lead` starts. The lines below keep their indentation, so
+    // it moves right until it takes in none of them.
+    own_column = indentation(lead) + if markers.starts_item(lead) { indent.size } else { 0 }
+    (words_above(opening), max(own_column, indentation(below?.margin else "")))
+  }
 
+  list_margin = " ".repeat(column)
   var lines =
     outline.lay_out(reading).map(line => list_margin + line_text(line, found.sentence.conditions))
   if below is some(trailer) {
     lines.push((trailer.margin else list_margin) + trailer.words)
   }
 
-  words_above(opening) + lines.join("\n")
+  above + lines.join("\n")
+}
+
+// Whether `lead`, the line up to the first condition, is a bullet that holds only the conditions.
+fn gives_way(lead: Str, below: Trailer?) -> Bool {
+  if not markers.starts_item(lead) or not markers.is_bullet(unicode.trim_where(lead, is_pause)) {
+    return false
+  }
+
+  trailer = below else return true
+  trailer.margin is some(margin) and indentation(margin) <= indentation(lead)
 }
 
 fn last_line(text: Str) -> Str { text.cut_last('\n').1 else text }
@@ -50,9 +65,11 @@ fn indentation(line: Str) -> Int {
 
 // Whole lines, with a colon in place of the punctuation and spaces next to the list.
 fn words_above(opening: Str) -> Text {
-  (words, _) = unicode.split_suffix_where(opening, is_pause)
+  (words, pause) = unicode.split_suffix_where(opening, is_pause)
   last = words.bytes.last() else return ""
-  introduction = words + if last is ':' | '.' | '?' | '!' { "" } else { ":" }
+  line = last_line(words)
+  is_bare_item = markers.starts_item(line + pause) and unicode.words(line).all(markers.is_marker)
+  introduction = words + if is_bare_item or last is ':' | '.' | '?' | '!' { "" } else { ":" }
 
   // With its colon, the user's own "- none of these:" would be taken for the list's first line.
   if is_heading(last_line(introduction)) { return introduction.trim_suffix(":") + "\n" }

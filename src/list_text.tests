@@ -64,6 +64,19 @@ test "only the punctuation and spaces next to the list are dropped" {
     == above + either_at(max(own_column, next_column)) + below
 }
 
+test "only a bullet or a label at a line's start goes without a colon" {
+  (opening, above, column) = each(
+    ("1. (a) ", "1. (a)", 4),
+    ("(a)\n  ", "(a)", 2),
+    ("-\n  ", "-", 2),
+    ("- loss ", "- loss:", 4),
+    ("See (a) ", "See (a):", 0),
+    ("Perils - ", "Perils -:", 0),
+    ("-", "-:", 0),
+  )
+  expect rewritten("{opening}[a] or [b]") == "{above}\n{either_at(column)}"
+}
+
 test "the user's own words don't become the list's heading" {
   words = "- " + each("all", "not all", "at least one", "none") + " of these"
   opening = words + each(" ", ": ", "\n    ")

@@ -238,6 +238,12 @@ test "a bullet that holds only the conditions gives way to the list" {
   )
 }
 
+test "the lines around a bullet that gives way keep their spaces and line endings" {
+  (above, below) = ("Perils \r\n  - fire, \n", "\n  - theft\r\n")
+  expect after("{above}  - [a] and [b];{below}", ["\r", "\r"]).0.document.text
+    == "{above}  - all of these:\r\n      - [a]\r\n      - [b]{below}"
+}
+
 test "a bullet with words after the conditions stays, and gets no colon" {
   check_saved(
     "Perils:\n  - fire\n  - [flood] or [storm] in winter",
