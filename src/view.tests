@@ -74,6 +74,29 @@ test "a word that could reverse the cover is pointed out" {
   expect screen.contains("1 reading? We pay") and screen.contains("unchecked: “unless”")
 }
 
+test "an exclusion or a proviso is partly checked, before and after it's rewritten" {
+  text = each(
+    "We cover anything other than [war] or [riot].",
+    "We cover [flood] or [storm] provided that the home is occupied.",
+    "Exceptions: [war] or [riot].",
+    "We cover anything Other\n  than [war] or [riot].",
+    "We cover [flood] or [storm] only IF the home is occupied.",
+  )
+  expect verdicts(text) == ["1 reading?"] and screen_after(text).contains("1 partly checked")
+  expect verdicts(after(text, ["\r", "\r"]).0.document.text) == ["list?"]
+  expect after("[a] or [b] and [c]\n\n[d]\n\n{text}", ["n"]).0.selected == 2
+}
+
+test "words that only look like an exclusion or a proviso get no warning" {
+  text = each(
+    "Cover is provided if [flood] or [storm].",
+    "We cover [loss other than theft] or [fire].",
+    "We cover exceptional [rain] or [snow] in any other home.",
+  )
+  expect verdicts(text) == ["1 reading"]
+  expect verdicts(after(text, ["\r", "\r"]).0.document.text) == ["list"]
+}
+
 test "the arrows move through the clauses, and n goes round those that need attention" {
   text = "[a]\n\n{flood}\n\n[b]\n\n[c"
   expect after(text, [down]).0.selected == 2
