@@ -42,3 +42,53 @@ test "a list whose last item has no brackets is unchecked" {
   last = each("- the home is occupied", "- any of these:")
   expect Clause("{list}\n  {last}").finding is :unchecked(:damaged_list)
 }
+
+const exclusions = ["exception", "exceptions", "excepted", "excepting", "other than", "apart from"]
+const provisos = ["if", "provided", "providing", "when", "where", "while", "subject to", "long as"]
+
+// These are parts of the words above, or have them as parts.
+const lookalikes = [
+  "exceptional", "another than", "other thane", "wherever", "gift", "provide", "subject today",
+  "belong as", "other, than", "subject; to", "x",
+]
+
+type Pick = Int where 0 <= it < 25
+data Phrase { pick: Pick, is_upper: Bool, space: u8 }
+type Phrases = List<Phrase> where it.size <= 3
+
+fn Phrase.plain(self) -> Str { (exclusions[..] + provisos[..] + lookalikes[..])[@pick] }
+
+fn written(phrases: [Phrase]) -> Text {
+  phrases
+    .map(phrase => {
+      words = if phrase.is_upper { phrase.plain().upper_ascii() } else { copy phrase.plain() }
+      "{words} ".replace(" ", [" ", "\n", " \r\n\t", "\u{a0}", "\n    "][phrase.space % 5])
+    })
+    .join("")
+}
+
+test "exclusions warn on either side and provisos after, however they're wrapped" (
+  before: Phrases,
+  inside: Phrases,
+  after: Phrases,
+) {
+  expected = before.map(phrase => phrase.plain()).filter(words => exclusions.has(words))
+    + after.map(phrase => phrase.plain()).filter(words => not lookalikes.has(words))
+  condition = "[a {sentence.on_one_line(written(inside))}]"
+  conditions = each("{condition} or [b]", "\n- all of these:\n  - {condition}\n  - [b]\n")
+  found = Clause("We cover {written(before)}{conditions}so {written(after)}.")
+  expect found.finding is :checked(_) | :list
+  expect found.loose_words == Set.of(expected.map(words => copy words)).keys()
+}
+
+test "each of them is reported alone" {
+  words = each(exclusions[..] + provisos[..])
+  conditions = each("[a] or [b]", list)
+  expect Clause("{conditions}\n({words} x)").loose_words == [words]
+  expect Clause("({words} x)\n{conditions}").loose_words.is_empty() == provisos.has(words)
+}
+
+test "words on either side of the conditions don't make a phrase" {
+  (first, second) = each(("other", "than"), ("apart", "from"), ("subject", "to"), ("long", "as"))
+  expect Clause("{first}\n" + each("[a] or [b]", list) + "\n{second}").loose_words == []
+}
