@@ -1,7 +1,6 @@
 # Notes
 
 ## Open questions
-- Should more words get the warning that "not" does? Today "Exceptions:", "anything other than" and "provided that" get none, so such a clause can be green. A longer list would give more false alarms.
 - Should [Maße] and [Masse] be two conditions? Today they're one, since both are MASSE in capitals, and that can hide a reading. Telling them apart would also make [Straße] and [STRASSE] two.
 
 ## Rules that must always hold
@@ -17,6 +16,7 @@
 10. Nothing is deleted until I've been able to read all of it, and have agreed.
 11. Deleting a clause changes no line of wording that the clause isn't on.
 12. None of my other lines ever reads as part of a rewritten list, and the list never leaves the item that its sentence was in.
+13. A clause with a warning word is never green, however its lines are wrapped.
 
 ## Other rules
 - "A unless B" means A and not B.
@@ -25,7 +25,8 @@
 - Differently worded conditions are independent, so an example may have both [under 18] and [over 65].
 - Conditions that differ only in capitals, or in how much space is around their words, are the same condition. Each mention keeps its own wording in a list, apart from spaces at its ends and line breaks, which become a space.
 - Between two conditions there's exactly one connecting word. Anything else, such as "and not", "and/or" or a parenthesis, leaves the clause unchecked, as do unmatched or empty brackets.
-- "Covered" means that the bracketed conditions are met, even after "We don't cover". Such a clause gets a warning and counts as partly checked, going by a fixed list of English words.
+- "Covered" means that the bracketed conditions are met, even after "We don't cover". Such a clause gets a warning and counts as partly checked, going by the words that README.md lists.
+- A warning of two words, such as "other than", is found unless the conditions or one of `, ; : . ? !` stand between them. So "other-than" warns, and "each other, than" doesn't.
 - A blank line ends a clause. After a condition, so does a `.`, `?` or `!` before a space, unless what follows is in lower case, a comma, a semicolon or a connecting word. A line break alone never does.
 - The full stop of a label at the start of a line, after any indentation, ends no sentence. A label is a number such as 2 or 4.1, one letter, or a Roman numeral made of i, v and x, in either case.
 - After a sentence's end, a line with a lower-case label such as `b.` starts a new clause if the words after the label would.

@@ -24,7 +24,13 @@ pub type Clause {
 
 const logical_words: List<Text> = [
   "and", "or", "unless", "but", "except", "not", "no", "nor", "neither", "never", "none", "nothing",
-  "cannot", "without", "void", "ineligible",
+  "cannot", "without", "void", "ineligible", "exception", "exceptions", "excepted", "excepting",
+  "other than", "apart from",
+]
+
+// Before the conditions these just introduce them, but after them they add one that's unchecked.
+const proviso_words: List<Text> = [
+  "if", "provided", "providing", "when", "where", "while", "subject to", "long as",
 ]
 
 pub fn Clause.new(text: Str) -> Clause {
@@ -42,15 +48,15 @@ pub fn Clause.new(text: Str) -> Clause {
   }
 
   if list_text.has_list(text) {
-    around = list_text.words_around_list(text) else return unchecked(text, :damaged_list)
-    return Clause { text, finding: :list, loose_words: logical_words_in(around) }
+    (above, below) = list_text.words_around_list(text) else return unchecked(text, :damaged_list)
+    return Clause { text, finding: :list, loose_words: loose_words_around(above, below) }
   }
 
   parsed = sentence.parse(text) catch mistake { return unchecked(text, :mistake(mistake)) }
   written = parsed else return Clause { text, finding: :no_conditions }
   found =
     analyze(written) else return unchecked(text, :too_many_conditions(written.conditions.size))
-  loose_words = logical_words_in("{written.opening} {written.ending}")
+  loose_words = loose_words_around(written.opening, written.ending)
   Clause { text, finding: :checked(found), loose_words }
 }
 
@@ -58,17 +64,33 @@ fn unchecked(text: Str, take obstacle: Obstacle) -> Clause {
   Clause { text, finding: :unchecked(obstacle) }
 }
 
-fn logical_words_in(text: Str) -> List<Text> {
+fn loose_words_around(before: Str, after: Str) -> List<Text> {
+  found = phrases_in(before).filter(phrase => is_logical(phrase))
+    + phrases_in(after).filter(phrase => is_logical(phrase) or proviso_words.has(phrase))
+  Set.of(found).keys()
+}
+
+fn is_logical(phrase: Str) -> Bool {
+  logical_words.has(phrase)
+    or (not phrase.has(' ') and (phrase.ends_with("n't") or phrase.starts_with("exclu")))
+}
+
+// Each word in lower case, and each pair of words with no punctuation to part them.
+fn phrases_in(text: Str) -> List<Text> {
   lowered = unicode.lower(text).replace("’", "'")
-  var found = Set<Text>()
-  for quoted in unicode.split_where(lowered, char => not unicode.is_letter(char) and char != '\'') {
-    word = quoted.trim_chars("'")
-    if logical_words.has(word) or word.ends_with("n't") or word.starts_with("exclu") {
-      found.add(word)
+  var phrases = List<Text>()
+  for part in unicode.split_where(lowered, char => char is ',' | ';' | ':' | '.' | '?' | '!') {
+    words = unicode
+      .split_where(part, char => not unicode.is_letter(char) and char != '\'')
+      .map(quoted => quoted.trim_chars("'"))
+      .filter(word => not word.is_empty())
+    for at, word in words {
+      if at > 0 { phrases.push("{words[at - 1]} {word}") }
+      phrases.push(word)
     }
   }
 
-  found.keys()
+  phrases
 }
 
 pub fn Clause.reading_count(self) -> Size {

@@ -112,6 +112,8 @@ const phrases = [
   "(unless [f])",
   ", or",
   "We pay",
+  "other than",
+  "Subject to",
   "in full.",
   "É",
   "4.",
@@ -124,15 +126,17 @@ const phrases = [
 data Phrase { choice: u8, starts_line: Bool }
 type Phrases = List<Phrase> where it.size <= 8
 
-// For each bracket in the text, whether it's in a clause that's ambiguous or unchecked.
+// For each bracket in the text, whether it's in a clause that's ambiguous or unchecked, and then
+// whether that clause needs attention for any reason, such as a warning word.
 fn flagged_brackets(text: Str) -> List<Bool> {
   Document(text).clauses.flat_map(listed => {
     is_flagged = listed.reading_count() > 1 or listed.finding is :unchecked(_)
-    List.filled(listed.text.count("[") + listed.text.count("]"), is_flagged)
+    flags: List<Bool> = [is_flagged, listed.needs_attention()]
+    List.filled(listed.text.count("[") + listed.text.count("]"), flags).flat_map(both => both)
   })
 }
 
-test "wrapping never makes an ambiguous or unchecked sentence look clear" (drawn: Phrases) {
+test "wrapping never makes an ambiguous, unchecked or warned sentence look clear" (drawn: Phrases) {
   var text = "We cover [a]"
   for phrase in drawn {
     text.add(if phrase.starts_line { "\n" } else { " " })

@@ -105,21 +105,19 @@ fn line_text(line: Line, conditions: [Text]) -> Text {
 pub fn has_list(text: Str) -> Bool { text.lines().any(line => is_heading(line)) }
 
 // Returns the words above and below the list, or none if the text isn't one well-formed list.
-pub fn words_around_list(text: Str) -> Text? {
+pub fn words_around_list(text: Str) -> (Text, Text)? {
   lines = text.lines()
   start = try lines.find_where(line => is_heading(line))
   last = try lines.find_last_where(line => is_heading(line) or is_condition(line))
-  below = lines[last + 1..]
+  (above, below) = (lines[..start], lines[last + 1..])
 
   // A line that's further right than the list's first would read as part of the list.
   if below.first() is some(next) and indentation(next) > indentation(lines[start]) { return none }
 
-  around = (lines[..start] + below).join(" ")
-  if around.has('[') or around.has(']') or not is_well_nested(lines[start..last + 1]) {
-    return none
-  }
+  has_stray_bracket = (above + below).any(line => line.has('[') or line.has(']'))
+  if has_stray_bracket or not is_well_nested(lines[start..last + 1]) { return none }
 
-  around
+  (above.join(" "), below.join(" "))
 }
 
 // There's one outermost item, each heading has items below it, and those line up with each other.

@@ -86,7 +86,7 @@ test "the user's own words don't become the list's heading" {
 fn check_rewrite(found: Analysis, reading: Grouping, names: Size, original: Str) {
   text = rewrite(found, reading)
   expect bracketed(text) == bracketed(original)
-  expect found.terms.size == 1 or words_around_list(text) == ""
+  expect found.terms.size == 1 or words_around_list(text) == ("", "")
 
   for truths in every_combination(names) {
     expect list_covers(text, truths) == reading.covers(case_for(found, truths))
@@ -206,7 +206,8 @@ test "a list is refused just if the next line is further right than its first" (
   expect (words_around_list(text) is none) == (next.width() > spaces)
 }
 
-expect words_around_list("If:\n- all of these:\n  - [a]\n  - not [b]\nwe pay.") == "If: we pay."
+expect words_around_list("If:\n- all of these:\n  - [a]\n  - not [b]\nwe pay.")
+  == ("If:", "we pay.")
 
 test "a damaged list is refused" {
   text = "- all of these:" + each(
@@ -234,7 +235,7 @@ test "a list is refused wherever an item doesn't fit the form" (
 ) {
   reading = choice % analyzed(chain(links)).readings.size
   lines = rewritten(chain(links), reading).lines().map(line => " ".repeat(spaces) + line)
-  expect words_around_list(lines.join("\n")) == ""
+  expect words_around_list(lines.join("\n")) == ("", "")
 
   for at in 1..lines.size {
     for misfit in misfits {
@@ -269,7 +270,7 @@ test "a list keeps each condition's wording, whatever it is" (wordings: [Wording
   for reading in found.readings {
     text = rewrite(found, reading)
     expect bracketed(text) == [unicode.trim(a), unicode.trim(b), unicode.trim(c), unicode.trim(d)]
-    expect words_around_list(text) == "If: we pay."
+    expect words_around_list(text) == ("If:", "we pay.")
   }
 }
 
