@@ -1,7 +1,8 @@
 # Notes
 
 ## Open questions
-- Should [Maße] and [Masse] be two conditions? Today they're one, since both are MASSE in capitals, and that can hide a reading. Telling them apart would also make [Straße] and [STRASSE] two.
+- Should a list move right when its first condition is on an unindented second line of an item? The ticket measures from the condition's own line, so with `[flood] or [storm]` at the left edge below `- loss from`, the list starts at the left edge too. Rule 12 takes such a line to be outside the item, as it does a sentence that began in mid-line and moves to the left edge.
+- Should the next clause move a list, or keep a bullet from giving way? Today only the clause's own words do, and a blank line sets the next one apart. So `    - theft`, below a sentence that ends in a full stop, keeps its indentation after that blank line, and may line up with the list's items.
 
 ## Rules that must always hold
 1. No way of grouping my clause is missed, and none is made up.
@@ -23,7 +24,7 @@
 - A sentence is checked if it has up to 8 conditions, counting repeats.
 - Commas and semicolons settle no grouping.
 - Differently worded conditions are independent, so an example may have both [under 18] and [over 65].
-- Conditions that differ only in capitals, or in how much space is around their words, are the same condition. Each mention keeps its own wording in a list, apart from spaces at its ends and line breaks, which become a space.
+- Conditions that differ only in capitals, or in how much space is around their words, are the same condition, as [Maße] and [Masse] are. Each mention keeps its own wording in a list, apart from spaces at its ends and line breaks, which become a space.
 - Between two conditions there's exactly one connecting word. Anything else, such as "and not", "and/or" or a parenthesis, leaves the clause unchecked, as do unmatched or empty brackets.
 - "Covered" means that the bracketed conditions are met, even after "We don't cover". Such a clause gets a warning and counts as partly checked, going by the words that README.md lists.
 - A warning of two words, such as "other than", is found unless the conditions or one of `, ; : . ? !` stand between them. So "other-than" warns, and "each other, than" doesn't.

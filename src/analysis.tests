@@ -22,6 +22,8 @@ test "a repeated condition is one condition, and each mention keeps its wording"
     == ["[Café  fire] or ([storm] and [CAFÉ fire])"]
 }
 
+expect readings_of("[Maße] or [a] and [Masse]") == ["[Maße] or ([a] and [Masse])"]
+
 test "nine conditions are too many, even if they repeat" {
   written = sentence.parse("[a]" + " or [a]".repeat(8)) else panic("it has conditions")
   expect analyze(written) is none
