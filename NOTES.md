@@ -1,11 +1,10 @@
 # Notes
 
 ## Open questions
-- Should a list move right when its first condition is on an unindented second line of an item? The ticket measures from the condition's own line, so with `[flood] or [storm]` at the left edge below `- loss from`, the list starts at the left edge too. Rule 12 takes such a line to be outside the item, as it does a sentence that began in mid-line and moves to the left edge.
-- Should the next clause move a list, or keep a bullet from giving way? Today only the clause's own words do, and a blank line sets the next one apart. So `    - theft`, below a sentence that ends in a full stop, keeps its indentation after that blank line, and may line up with the list's items.
+- Should other opening phrases leave a series unchecked? The ticket names only the words that warn after the conditions, and only if words follow the last one. So `For [tenants], [fire] or [theft] is covered.` and `Whenever [occupied], [flood] or [storm] is covered.` are each read as a series of three, and are green.
 
 ## Rules that must always hold
-1. No way of grouping my clause is missed, and none is made up.
+1. No way of grouping my clause, with its series and provisos, is missed, and none is made up.
 2. Readings that agree on every combination of conditions count as one.
 3. Each example really separates the readings shown: one covers it and the other excludes it.
 4. The rewritten list has exactly the meaning that I chose.
@@ -17,25 +16,32 @@
 10. Nothing is deleted until I've been able to read all of it, and have agreed.
 11. Deleting a clause changes no line of wording that the clause isn't on.
 12. None of my other lines ever reads as part of a rewritten list, and the list never leaves the item that its sentence was in.
-13. A clause with a warning word is never green, however its lines are wrapped.
+13. A clause with a warning word before or after its conditions is never green, however its lines are wrapped.
+14. No reading splits what I put in parentheses.
+15. A reading typed just as the screen shows it has one reading, with the same meaning.
 
 ## Other rules
 - "A unless B" means A and not B.
 - A sentence is checked if it has up to 8 conditions, counting repeats.
-- Commas and semicolons settle no grouping.
+- Commas and semicolons beside a connecting word settle no grouping.
 - Differently worded conditions are independent, so an example may have both [under 18] and [over 65].
 - Conditions that differ only in capitals, or in how much space is around their words, are the same condition, as [Maße] and [Masse] are. Each mention keeps its own wording in a list, apart from spaces at its ends and line breaks, which become a space.
-- Between two conditions there's exactly one connecting word. Anything else, such as "and not", "and/or" or a parenthesis, leaves the clause unchecked, as do unmatched or empty brackets.
+- Between two conditions, apart from the parentheses of groups, there's exactly one connecting word, or else exactly one comma or semicolon. Anything else, such as "and not", "and/or", ",," or "provided, that", leaves the clause unchecked, as do unmatched or empty brackets.
+- Only "and" or "or" itself closes a series, and only one that's in the same groups as the series' commas. Each way of finding the items is a grouping.
+- A group may hold one condition, or all of them. A `(` with a comma or any word between it and the condition starts no group, and nor does one whose matching `)` has.
+- A series is "outside parentheses" unless it's in a group, so `If water (such as [a], [b] or [c]) gets in, we pay.` is unchecked. Any letter or digit after the last condition counts as words, apart from labels after the sentence's end, as in `[c]. b.`, which a line break would give to the next clause.
+- If a sentence is unchecked for several reasons, the advice is about what can't be read, then too many conditions, then a series that nothing closes, and last an opening phrase.
 - "Covered" means that the bracketed conditions are met, even after "We don't cover". Such a clause gets a warning and counts as partly checked, going by the words that README.md lists.
 - A warning of two words, such as "other than", is found unless the conditions or one of `, ; : . ? !` stand between them. So "other-than" warns, and "each other, than" doesn't.
-- A blank line ends a clause. After a condition, so does a `.`, `?` or `!` before a space, unless what follows is in lower case, a comma, a semicolon or a connecting word. A line break alone never does.
+- A blank line ends a clause. After a condition, so does a `.`, `?` or `!` before a space, unless what follows is in lower case, a comma, a semicolon, "and", "or" or "unless". A line break alone never does.
 - The full stop of a label at the start of a line, after any indentation, ends no sentence. A label is a number such as 2 or 4.1, one letter, or a Roman numeral made of i, v and x, in either case.
 - After a sentence's end, a line with a lower-case label such as `b.` starts a new clause if the words after the label would.
 - Text with no brackets is kept and listed, but isn't checked. A sentence with one condition isn't rewritten.
 - An example has as few true conditions as it can.
 - A list gets a paragraph of its own, even if another clause shared its line. The words before the first condition go above it, and those after the last go below it, with their own line breaks and indentation. Those above get a colon, unless they end in `:`, `.`, `?` or `!`, or their last line has only bullets and labels. A line such as `- none of these` is left with no colon, even one that it had, so that it isn't taken for the list's heading. A lone full stop, and commas or semicolons next to the list, are dropped.
-- A list starts as far right as the line that held its first condition, and four columns further if that line starts with a bullet or a label. A sentence that began in mid-line moves to the left edge, and is measured from there.
-- Words that followed the last condition on its line start as far right as the list. Lines that I broke myself keep their indentation, and if the one just below the list would be further right than the list's first line, the list moves right to match it.
+- A rewrite first drops each group's parentheses and the space just inside them, including line breaks. The rules for a list's layout apply to what's left.
+- A list starts as far right as the line that held its first condition, even if that's an unindented second line of an item, and four columns further if that line starts with a bullet or a label. A sentence that began in mid-line moves to the left edge, and is measured from there.
+- Words that followed the last condition on its line start as far right as the list. Lines that I broke myself keep their indentation, and if the one just below the list would be further right than the list's first line, the list moves right to match it. The next clause never moves a list, or keeps a bullet from giving way.
 - A bullet that holds only the conditions gives way to the list, whose first line takes its place and its indentation. The lines above it then stay exactly as they are. A label never gives way, and nor does a bullet on a line above the first condition.
 - The clause's words after the conditions are the bullet's own if they share the last condition's line, or start on the next line further right than the bullet. Such a bullet stays.
 - For a list's layout, a bullet is `-`, `*`, `•` or `–`, and a label has a full stop or is in parentheses, as in `(a)`. Either needs a space after it. A tab counts as 8 columns, and a list is indented with spaces.
