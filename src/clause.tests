@@ -1,3 +1,5 @@
+import ./samples
+
 expect Clause("Section 4: Fire and theft").finding is :no_conditions
 expect Clause("- all of these:\n  - [a]\n  - [b]").finding is :list
 expect Clause("- all of these:\n  - [a] or [b]").finding is :unchecked(:damaged_list)
@@ -91,4 +93,19 @@ test "each of them is reported alone" {
 test "words on either side of the conditions don't make a phrase" {
   (first, second) = each(("other", "than"), ("apart", "from"), ("subject", "to"), ("long", "as"))
   expect Clause("{first}\n" + each("[a] or [b]", list) + "\n{second}").loose_words == []
+}
+
+fn readings_of(text: Str) -> List<Text> {
+  :checked(found) = Clause(text).finding else panic("it's unchecked")
+  found.readings.map(reading => found.parenthesized(reading))
+}
+
+test "a proviso reads as and, and an exception as unless, in any capitals and however wrapped" {
+  words = each(samples.provisos[..] + samples.exceptions[..])
+  meaning = if samples.provisos.has(words) { "and" } else { "unless" }
+  spelled = each(copy words, words.upper_ascii())
+  between = each(" {spelled} ", ", {spelled}; ").replace(" ", each(" ", " \r\n\t", "\u{a0}"))
+  text = "We cover [a] or [b]{between}[c] or [d]."
+  expect readings_of(text) == readings_of("[a] or [b] {meaning} [c] or [d]")
+  expect Clause(text).loose_words == []
 }

@@ -47,3 +47,14 @@ pub fn every_combination(size: Size) -> List<List<Bool>> {
   if size == 0 { return [[]] }
   every_combination(size - 1).flat_map(truths => [truths + [false], truths + [true]])
 }
+
+// The ticket's other words for "and", and for "unless".
+pub const provisos = [
+  "if", "only if", "but only if", "when", "where", "while", "provided", "provided that",
+  "as long as", "so long as",
+]
+
+pub const exceptions = [
+  "but not", "but not if", "except", "except if", "except when", "except where", "excluding",
+  "other than",
+]

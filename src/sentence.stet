@@ -17,11 +17,24 @@ pub fn Mistake.advice(self) -> Text {
     :unclosed_bracket => "A [ has no ] to close it."
     :unopened_bracket => "A ] has no [ to open it."
     :empty_condition => "A pair of brackets is empty."
-    :not_joined(after) => "Join [{after}] to the next condition with just “and”, “or” or “unless”. "
-      + "Any other words belong inside the brackets. "
+    :not_joined(after) => "Join [{after}] to the next condition with one connecting word, such as "
+      + "“and”, “or”, “unless”, “provided that” or “except”. "
+      + "Any other words belong inside the brackets.\n"
       + "A full stop or a blank line separates two clauses."
   }
 }
+
+// Between two conditions, these mean "and".
+const provisos: List<Text> = [
+  "if", "only if", "but only if", "when", "where", "while", "provided", "provided that",
+  "as long as", "so long as",
+]
+
+// These mean "unless".
+const exceptions: List<Text> = [
+  "but not", "but not if", "except", "except if", "except when", "except where", "excluding",
+  "other than",
+]
 
 // Returns none for text that has no brackets.
 pub fn parse(text: Str) -> Sentence? {
@@ -61,8 +74,10 @@ pub fn parse(text: Str) -> Sentence? {
 
 // No other word is skipped, since it could change the meaning, as "not" would.
 fn parse_connective(between: Str) -> Connective? {
-  word = unicode.trim_where(between, is_pause)
-  Connective.all.first_where(connective => word.equals_no_case_ascii(connective.word))
+  words = unicode.words(unicode.trim_where(between, is_pause)).join(" ").lower_ascii()
+  if provisos.has(words) { return :both }
+  if exceptions.has(words) { return :unless }
+  Connective.all.first_where(connective => words == connective.word)
 }
 
 pub fn is_pause(char: Char) -> Bool { char.is_space() or char is ',' | ';' }

@@ -27,6 +27,29 @@ test "only one connecting word may stand between conditions" {
   expect parse("[a]{between}[b]") fails :not_joined("a")
 }
 
+test "nor may part of one, two of them, or another word that warns" {
+  between = each(
+    "but",
+    "only",
+    "that",
+    "long as",
+    "other",
+    "providing",
+    "subject to",
+    "apart from",
+    "if not",
+    "and if",
+    "or when",
+    "except for",
+    "provided, that",
+    "other-than",
+    "onlyif",
+    "(b)",
+    "2.",
+  )
+  expect parse("[a] {between} [b]") fails :not_joined("a")
+}
+
 test "a condition's wording is kept, whatever it is" (chars: List<Char>) {
   var wording = "<"
   for char in chars {

@@ -7,7 +7,7 @@ import ./findings_view
 import ./sentence { on_one_line }
 
 const instructions = """
-  Put each condition in square brackets, and join them with “and”, “or” or “unless”:
+  Put each condition in square brackets, and join them with words such as “and”, “or”, “unless”, “if” or “except”:
 
   We cover [flood] or [storm] and [the home is occupied].
   """

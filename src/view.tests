@@ -322,9 +322,22 @@ test "an unchecked clause or a lone condition can't be rewritten" {
   expect after(text, ["\r", "\r"]).0.document.text == text
 }
 
-test "a proviso on the next line leaves the whole sentence unchecked" {
+expect verdicts("We cover [flood] or [storm]\nPROVIDED THAT [the home is occupied].")
+  == ["2 readings"]
+
+test "a full stop before a proviso still ends the clause" {
+  expect verdicts("We cover [flood] or [storm]. If [let] or [empty], we pay half.")
+    == ["1 reading", "1 reading"]
+}
+
+test "the advice offers more than three connecting words" {
+  screen = screen_after("[a] and not [b].").replace("\n", " ")
+  expect screen.contains("such as “and”, “or”, “unless”, “provided that” or “except”")
+}
+
+test "a proviso that can't be read, on the next line, leaves the whole sentence unchecked" {
   text = "We cover [flood] or [storm]\n"
-    + each("PROVIDED THAT [the home is occupied].", "(unless [the home is empty]).")
+    + each("SUBJECT TO [the home is occupied].", "(unless [the home is empty]).")
   expect verdicts(text) == ["unchecked"]
   expect after(text, ["\r"]).0.mode is :browsing and not screen_after(text).contains("choose")
 }
