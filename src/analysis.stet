@@ -21,9 +21,9 @@ pub type Analysis {
   }
 
   // Each reading is a grouping of the sentence, and each grouping means the same as just one.
-  claim every reading in @readings { spells(reading, @terms, @sentence.connectives) }
+  claim every reading in @readings { spells(reading, @terms, @sentence.joints) }
   claim every candidate: Grouping {
-    if spells(candidate, @terms, @sentence.connectives) {
+    if spells(candidate, @terms, @sentence.joints) {
       any reading in @readings { agree(candidate, reading) }
     }
   }
@@ -48,7 +48,7 @@ pub fn analyze(written: Sentence) -> Analysis? {
   if written.conditions.size > max_conditions { return none }
 
   terms = identify(written.conditions.map(wording => condition_key(wording)))
-  groupings = all_groupings(terms, written.connectives)
+  groupings = all_groupings(terms, written.joints)
   Analysis { sentence: written, terms, readings: distinct_readings(groupings) }
 }
 

@@ -17,6 +17,12 @@ expect readings_of("[a] or [b] or [c]") == ["[a] or [b] or [c]"]
 expect readings_of("[a] unless [b] unless [c]")
   == ["[a] unless ([b] unless [c])", "([a] unless [b]) unless [c]"]
 
+expect readings_of("([a] or [b]) and [c]") == ["([a] or [b]) and [c]"]
+expect readings_of("([a] or [b] and [c])") == readings_of("[a] or [b] and [c]")
+
+expect readings_of("[a] unless ([b] or [c] and [d])")
+  == ["[a] unless ([b] or ([c] and [d]))", "[a] unless (([b] or [c]) and [d])"]
+
 test "a repeated condition is one condition, and each mention keeps its wording" {
   expect readings_of("[Café  fire] or [storm] and [CAFÉ fire]")
     == ["[Café  fire] or ([storm] and [CAFÉ fire])"]
@@ -70,6 +76,16 @@ test "a reading is shown with parentheses that give its meaning" (links: Links, 
   for truths in every_combination(8) {
     expect reading_covers(shown, truths) == reading.covers(case_for(found, truths))
   }
+}
+
+test "a reading that's typed as it's shown has one reading, with its meaning" (
+  links: Links,
+  choice: u16,
+) {
+  found = analyzed(chain(links))
+  reading = found.readings[choice % found.readings.size]
+  [retyped] = analyzed(found.parenthesized(reading)).readings else panic("it's ambiguous")
+  for case in 0..256 { expect retyped.covers(u8(case)) == reading.covers(u8(case)) }
 }
 
 const vocabulary = ["1", "0", "10", "1.0", "1,0", "10²", "é", "e", "not", "a-b", "ab", "a", "b"]

@@ -15,6 +15,9 @@ pub table Connective | word: Str {
 // it's identified by the position where it first appears.
 pub data Term { position: Position, condition: Position }
 
+// What stands between two conditions. `depth` is the number of groups in parentheses that it's in.
+pub data Joint { connective: Connective, depth: Size = 0 }
+
 // A combination of conditions, with a bit set for each one that holds.
 pub type Case = u8
 
@@ -56,50 +59,54 @@ pub spec fn terms_of(grouping: Grouping) -> [Term] {
   }
 }
 
-pub spec fn connectives_of(grouping: Grouping) -> [Connective] {
-  claim result.size == terms_of(grouping).size - 1
-
-  match grouping {
-    :term(_) => []
-    :join(left, connective, right) => connectives_of(left) + [connective] + connectives_of(right)
-  }
+// Whether the grouping is one way to read this sentence.
+pub spec fn spells(grouping: Grouping, terms: [Term], joints: [Joint]) -> Bool {
+  terms_of(grouping) == terms and fits(grouping, joints)
 }
 
-// Whether the grouping, with its parentheses taken out, is this sentence.
-pub spec fn spells(grouping: Grouping, terms: [Term], connectives: [Connective]) -> Bool {
-  terms_of(grouping) == terms and connectives_of(grouping) == connectives
+// Whether each join has its joint's word. None is inside a group while its sides reach out of it.
+spec fn fits(grouping: Grouping, joints: [Joint]) -> Bool {
+  if joints.size != terms_of(grouping).size - 1 { return false }
+
+  :join(left, connective, right) = grouping else return true
+  at = outermost(grouping)
+  fits(left, joints[..at])
+    and fits(right, joints[at + 1..])
+    and connective == joints[at].connective
+    and every other in joints { other.depth >= joints[at].depth }
 }
 
-pub fn all_groupings(terms: [Term], connectives: [Connective]) -> List<Grouping> {
-  require terms.size == connectives.size + 1
+pub fn all_groupings(terms: [Term], joints: [Joint]) -> List<Grouping> {
+  require terms.size == joints.size + 1
 
   // None is made up, and none is missed.
-  claim every grouping in result { spells(grouping, terms, connectives) }
+  claim every grouping in result { spells(grouping, terms, joints) }
   claim every grouping: Grouping {
-    if spells(grouping, terms, connectives) { result.has(grouping) }
+    if spells(grouping, terms, joints) { result.has(grouping) }
   }
 
-  if connectives.is_empty() { return [:term(terms[0])] }
+  if joints.is_empty() { return [:term(terms[0])] }
 
   var groupings = List<Grouping>()
-  for at, connective in connectives {
+  for at, joint in joints {
     invariant every grouping: Grouping {
-      if spells(grouping, terms, connectives) and outermost(grouping) < at {
-        groupings.has(grouping)
-      }
+      if spells(grouping, terms, joints) and outermost(grouping) < at { groupings.has(grouping) }
     }
 
-    lefts = all_groupings(terms[..at + 1], connectives[..at])
-    rights = all_groupings(terms[at + 1..], connectives[at + 1..])
-    groupings.append(all_joins(lefts, connective, rights))
+    // Parting the sentence here would split a group.
+    if joints.any(other => other.depth < joint.depth) { continue }
+
+    lefts = all_groupings(terms[..at + 1], joints[..at])
+    rights = all_groupings(terms[at + 1..], joints[at + 1..])
+    groupings.append(all_joins(lefts, joint.connective, rights))
   }
 
   groupings
 }
 
-// The index of the connective that's outside all parentheses.
+// The index of the joint between the grouping's two sides.
 spec fn outermost(grouping: Grouping) -> Int {
-  if grouping is :join(left, _, _) { connectives_of(left).size } else { 0 }
+  if grouping is :join(left, _, _) { terms_of(left).size - 1 } else { 0 }
 }
 
 fn all_joins(lefts: [Grouping], connective: Connective, rights: [Grouping]) -> List<Grouping> {

@@ -277,3 +277,17 @@ test "a list keeps each condition's wording, whatever it is" (wordings: [Wording
 test "a zero-width no-break space at the start of a condition is kept too" {
   expect bracketed(rewritten("[\u{feff}a] or [\u{feff}]")) == ["\u{feff}a", "\u{feff}"]
 }
+
+test "a group's parentheses change nothing in a rewrite" (
+  above: List<OtherLine>,
+  own: OtherLine,
+  below: List<OtherLine>,
+) {
+  opening = lines_above(above) + own.margin() + own.beginning() + each("", "loss from ")
+  ending = each("", " in full") + lines_below(below)
+  space = each("", " ", "\n\t")
+  for grouped in ["(_[a] or [b]_)", "(_(_[a]_) or (_[b]_)_)"] {
+    expect rewritten(opening + grouped.replace("_", space) + ending)
+      == rewritten("{opening}[a] or [b]{ending}")
+  }
+}

@@ -1,8 +1,8 @@
-import ./grouping { Connective, Position, Term, all_groupings }
+import ./grouping { Connective, Joint, Position, Term, all_groupings }
 
 fn readings_of(conditions: [Position], connectives: [Connective]) -> List<Grouping> {
   terms = List.filled_by(conditions.size, at => Term { position: at, condition: conditions[at] })
-  distinct_readings(all_groupings(terms, connectives))
+  distinct_readings(all_groupings(terms, connectives.map(connective => Joint { connective })))
 }
 
 test "a chain of ands, or of ors, has one reading" {

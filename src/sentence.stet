@@ -1,16 +1,18 @@
 // Reads a sentence such as "We cover [flood] or [storm] unless [the home is empty]."
 import unicode
-import ./grouping { Connective }
+import ./grouping { Connective, Joint }
 
-// `opening` and `ending` are the text before the first condition and after the last, as written.
-pub data Sentence {
-  opening: Text,
-  conditions: List<Text>,
-  connectives: List<Connective>,
-  ending: Text,
-} where conditions.size == connectives.size + 1
+// `opening` and `ending` are the text before the first condition and after the last, as written,
+// but without the parentheses of any group or the space just inside them.
+pub data Sentence { opening: Text, conditions: List<Text>, joints: List<Joint>, ending: Text }
+  where conditions.size == joints.size + 1
 
-pub type Mistake = unclosed_bracket | unopened_bracket | empty_condition | not_joined(after: Text)
+pub type Mistake =
+  | unclosed_bracket
+  | unopened_bracket
+  | empty_condition
+  | not_joined(after: Text)
+  | stray_parenthesis
 
 pub fn Mistake.advice(self) -> Text {
   match self {
@@ -21,6 +23,8 @@ pub fn Mistake.advice(self) -> Text {
       + "“and”, “or”, “unless”, “provided that” or “except”. "
       + "Any other words belong inside the brackets.\n"
       + "A full stop or a blank line separates two clauses."
+    :stray_parenthesis => "A parenthesis between the conditions makes no group. "
+      + "A group has a ( just before a condition, and its matching ) just after one."
   }
 }
 
@@ -49,7 +53,7 @@ pub fn parse(text: Str) -> Sentence? {
   (opening, bracketed) = text.cut('[')
   if opening.has(']') { fail Mistake.unopened_bracket }
 
-  var conditions = List<Text>(), connectives = List<Connective>(), following: Str = ""
+  var conditions = List<Text>(), gaps = List<Gap>(), following: Str = ""
   pieces = try bracketed
   prove pieces.bytes.parts('[').size == text.bytes.count_of('[') by {
     prove text.bytes == opening.bytes + ['['] + pieces.bytes
@@ -62,14 +66,67 @@ pub fn parse(text: Str) -> Sentence? {
     if unicode.trim(wording).is_empty() { fail Mistake.empty_condition }
 
     if conditions.last() is some(previous) {
-      connectives.push(parse_connective(following) else fail Mistake.not_joined(previous))
+      gaps.push(parse_gap(following) else fail Mistake.not_joined(previous))
     }
 
     conditions.push(on_one_line(wording))
     following = after
   }
 
-  Sentence { opening, conditions, connectives, ending: following }
+  groups = match_parentheses(opening, gaps, following)
+  Sentence { opening: groups.opening, conditions, joints: groups.joints, ending: groups.ending }
+}
+
+// The text between two conditions: any `)`s, then a connecting word, then any `(`s.
+data Gap { closed: Size, connective: Connective, opened: Size }
+
+fn parse_gap(text: Str) -> Gap? {
+  (closing, rest) = split_closing(text)
+  (between, opening) = split_opening(rest)
+  Gap {
+    closed: closing.count(")"),
+    connective: try parse_connective(between),
+    opened: opening.count("("),
+  }
+}
+
+// Splits off the `)`s that are just after a condition, with the space around them.
+fn split_closing(text: Str) -> (Str, Str) {
+  unicode.split_prefix_where(text, char => char == ')' or char.is_space())
+}
+
+// The same for the `(`s that are just before one.
+fn split_opening(text: Str) -> (Str, Str) {
+  unicode.split_suffix_where(text, char => char == '(' or char.is_space())
+}
+
+data Groups { opening: Str, joints: List<Joint>, ending: Str }
+
+// Each parenthesis in a gap has to be a group's. Those in the opening and the ending are only if
+// they have a match, and are otherwise left as words.
+fn match_parentheses(opening: Str, gaps: [Gap], ending: Str) -> Groups {
+  claim if succeeds { result.joints.size == gaps.size }
+
+  // `spare` is how many of the opening's `(`s haven't been closed.
+  leading = split_opening(opening).1.count("(")
+  var depth = leading, spare = leading, joints = List<Joint>()
+  for gap in gaps {
+    if gap.closed > depth { fail Mistake.stray_parenthesis }
+
+    depth -= gap.closed
+    spare = min(spare, depth)
+    joints.push(Joint { connective: gap.connective, depth })
+    depth += gap.opened
+  }
+
+  unclosed = depth - min(depth, split_closing(ending).0.count(")"))
+  if unclosed > spare { fail Mistake.stray_parenthesis }
+
+  var before = opening, after = ending
+  for _ in unclosed..leading { before = before.cut_last('(').0 }
+  for _ in unclosed..depth { after = after.cut(')').1 else panic("it was counted") }
+  for edit joint in joints { joint.depth -= unclosed }
+  Groups { opening: before, joints, ending: after }
 }
 
 // No other word is skipped, since it could change the meaning, as "not" would.

@@ -295,6 +295,55 @@ test "a label that holds only the conditions stays, and gets no colon" {
   )
 }
 
+test "a list is laid out as it would be without a group's parentheses" {
+  check_saved(
+    "Perils:\n  - ( [flood] or [storm] ) but not [groundwater]\n  - theft",
+    """
+      Perils:
+        - all of these:
+            - at least one of these:
+                - [flood]
+                - [storm]
+            - not [groundwater]
+        - theft
+      """,
+  )
+}
+
+test "a rewrite keeps parentheses that make no group" {
+  text = "We cover water (such as [flood] or [storm])."
+  expect verdicts(text) == ["1 reading"]
+  check_saved(
+    text,
+    "We cover water (such as:\n- at least one of these:\n    - [flood]\n    - [storm]\n).",
+  )
+}
+
+// The clause has just these readings and no warning. Each, added as a new clause, has one. Choosing
+// any of them saves a list, and u brings the original back.
+fn check_readings(text: Str, readings: [Str]) {
+  expect verdicts(text) == [readings.size.with_noun("reading")]
+  screen = screen_after(text).replace("\n", " ")
+  for index, reading in readings {
+    expect screen.contains("{index + 1}. {reading} ")
+    expect verdicts(after("", ["a{reading}\r"]).0.document.text) == ["1 reading"]
+
+    choose = "\r{down.repeat(index)}\r"
+    expect verdicts(after(text, [choose]).0.document.text) == ["list"]
+    expect after(text, [choose, "u"]).0.document.text == text
+  }
+}
+
+test "every reading keeps a group whole" {
+  check_readings(
+    "We cover ([theft] or [damage]) unless [let] and ([no break-in] or [keys lent]).",
+    [
+      "([theft] or [damage]) unless ([let] and ([no break-in] or [keys lent]))",
+      "(([theft] or [damage]) unless [let]) and ([no break-in] or [keys lent])",
+    ],
+  )
+}
+
 test "a list that was saved with the next item inside it is unchecked" {
   list = "- all of these:\n    - [flood]\n    - [storm]"
   saved = "We cover:\n    (a) loss from:\n{list}\n    (b) theft."
