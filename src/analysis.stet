@@ -28,10 +28,18 @@ pub type Analysis {
     }
   }
   claim all_differ(@readings)
+  claim @readings.size >= 1
 
-// Returns none if the sentence has too many conditions to check.
+// Returns none if the sentence has too many conditions to check, or a series that nothing closes.
 pub fn analyze(written: Sentence) -> Analysis? {
-  claim (result is none) == (written.conditions.size > 8)
+  claim if written.conditions.size > 8 { result is none }
+  claim if written.conditions.size <= 8 {
+    every candidate: Grouping {
+      if spells(candidate, terms_in(written), written.joints) { result is not none }
+    }
+  }
+
+  claim if written.conditions.size <= 8 and not written.has_series() { result is not none }
   claim if result is some(analysis) { analysis.sentence == written }
 
   // Two mentions are one condition just if their wordings have the same key.
@@ -47,9 +55,17 @@ pub fn analyze(written: Sentence) -> Analysis? {
 
   if written.conditions.size > max_conditions { return none }
 
-  terms = identify(written.conditions.map(wording => condition_key(wording)))
+  terms = terms_in(written)
   groupings = all_groupings(terms, written.joints)
+  if groupings.is_empty() { return none }
+
   Analysis { sentence: written, terms, readings: distinct_readings(groupings) }
+}
+
+fn terms_in(written: Sentence) -> List<Term> {
+  require written.conditions.size <= max_conditions
+
+  identify(written.conditions.map(wording => condition_key(wording)))
 }
 
 // Wordings that differ only in capitals or spacing name the same condition.

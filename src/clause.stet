@@ -1,12 +1,13 @@
 // A piece of wording, and what the editor finds in it.
 import unicode
 import ./analysis { Analysis, analyze }
+import ./grouping { max_conditions }
 import ./list_text
 import ./sentence { Mistake }
 
 pub type Finding = no_conditions | list | checked(Analysis) | unchecked(Obstacle)
 
-pub type Obstacle = too_many_conditions(Size) | mistake(Mistake) | damaged_list
+pub type Obstacle = too_many_conditions(Size) | mistake(Mistake) | unclosed_series | damaged_list
 
 // `loose_words` are words outside the conditions that could change what the clause covers, and that
 // its readings take no account of.
@@ -36,10 +37,10 @@ const proviso_words: List<Text> = [
 pub fn Clause.new(text: Str) -> Clause {
   claim result.text == text
 
-  // A sentence that can be read is checked, unless it's too long.
+  // A sentence that can be read is checked, unless it's too long or has no grouping.
   claim if not list_text.has_list(text) {
     if sentence.parse(text) returns some(written) {
-      if written.conditions.size <= 8 {
+      if analyze(written) is not none {
         result.finding is :checked(found) and found.sentence == written
       } else {
         result.finding is :unchecked(_)
@@ -54,8 +55,10 @@ pub fn Clause.new(text: Str) -> Clause {
 
   parsed = sentence.parse(text) catch mistake { return unchecked(text, :mistake(mistake)) }
   written = parsed else return Clause { text, finding: :no_conditions }
-  found =
-    analyze(written) else return unchecked(text, :too_many_conditions(written.conditions.size))
+  count = written.conditions.size
+  if count > max_conditions { return unchecked(text, :too_many_conditions(count)) }
+
+  found = analyze(written) else return unchecked(text, :unclosed_series)
   loose_words = loose_words_around(written.opening, written.ending)
   Clause { text, finding: :checked(found), loose_words }
 }

@@ -109,3 +109,29 @@ test "a proviso reads as and, and an exception as unless, in any capitals and ho
   expect readings_of(text) == readings_of("[a] or [b] {meaning} [c] or [d]")
   expect Clause(text).loose_words == []
 }
+
+test "a series takes the word that closes it, however it's punctuated and wrapped" {
+  (word, comma) = (each("and", "or", "OR"), each(",", "; ", " ,\n\t", "\u{a0};\r\n"))
+  expect readings_of("[a]{comma}[b]{comma}[c]{each(" ", comma)}{word} [d]")
+    == ["[a] {word} [b] {word} [c] {word} [d]".lower_ascii()]
+}
+
+test "a series may be in a group, and have groups or other series as its items" {
+  expect readings_of("([a], [b] or [c]) and [d]") == ["([a] or [b] or [c]) and [d]"]
+  expect readings_of("[a], ([b] or [c]) and [d]") == ["[a] and ([b] or [c]) and [d]"]
+  expect readings_of("[a], [b], [c] or [d] and [e]").has("[a] and ([b] or [c] or [d]) and [e]")
+}
+
+test "only and or or closes a series, and only within the same parentheses" {
+  word = each(samples.provisos[..] + samples.exceptions[..] + ["unless"])
+  expect Clause("[a], [b] {word} [c]").finding is :unchecked(:unclosed_series)
+
+  for text in ["[a] or [b], [c]", "[a], ([b], [c] or [d])", "([a], [b]), [c] or [d]"] {
+    expect Clause(text).finding is :unchecked(:unclosed_series)
+  }
+}
+
+test "a series of eight conditions is checked, and one of nine isn't" {
+  expect Clause("[a], ".repeat(6) + "[b] or [c]").reading_count() == 1
+  expect Clause("[a], ".repeat(7) + "[b] or [c]").finding is :unchecked(:too_many_conditions(9))
+}

@@ -79,6 +79,8 @@ fn explanation(obstacle: Obstacle) -> Text {
     :too_many_conditions(count) =>
       "It has {count} conditions, and at most {max_conditions} can be checked. Try splitting it."
     :mistake(mistake) => mistake.advice()
+    :unclosed_series => "A series needs its “and” or “or”, as in “[a], [b] or [c]”. "
+      + "No other word closes one, and no parenthesis can part that word from its commas."
     :damaged_list =>
       "A list needs one heading or [condition] on each line, indented below its heading. "
         + "The line after it can't be further right than its first line."

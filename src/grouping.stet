@@ -15,8 +15,11 @@ pub table Connective | word: Str {
 // it's identified by the position where it first appears.
 pub data Term { position: Position, condition: Position }
 
+// A proviso, such as "if", means "and" but can't close a series. A comma may be a semicolon.
+pub type Joiner = word(Connective) | proviso | comma
+
 // What stands between two conditions. `depth` is the number of groups in parentheses that it's in.
-pub data Joint { connective: Connective, depth: Size = 0 }
+pub data Joint { joiner: Joiner, depth: Size = 0 }
 
 // A combination of conditions, with a bit set for each one that holds.
 pub type Case = u8
@@ -28,6 +31,7 @@ pub proof fn conditions_are_independent(case: Case, changed: Position, other: Po
   claim holds(case ^ (u8(1) << changed), other) == (holds(case, other) != (other == changed))
 }
 
+// A series nests to the right, so "a, b, c or d" is grouped as "a or (b or (c or d))".
 pub type Grouping = term(Term) | join(Grouping, Connective, Grouping)
 
 pub spec fn is_covered(grouping: Grouping, case: Case) -> Bool {
@@ -72,8 +76,54 @@ spec fn fits(grouping: Grouping, joints: [Joint]) -> Bool {
   at = outermost(grouping)
   fits(left, joints[..at])
     and fits(right, joints[at + 1..])
-    and connective == joints[at].connective
+    and stands_for(joints[at], connective, right, joints[at + 1..])
     and every other in joints { other.depth >= joints[at].depth }
+}
+
+// Whether a joint can be read as `connective`, when `right` groups the joints that follow it. After
+// a comma comes the rest of its series: an item, and then another comma or the closing word, which
+// is in the same groups as the comma.
+spec fn stands_for(
+  joint: Joint,
+  connective: Connective,
+  right: Grouping,
+  following: [Joint],
+) -> Bool {
+  match joint.joiner {
+    :word(written) => connective == written
+    :proviso => connective is :both
+    :comma => right is :join(_, closing, _)
+      and connective == closing
+      and following.get(outermost(right)) is some(next)
+      and next.joiner is :comma | :word(:both) | :word(:either)
+      and next.depth == joint.depth
+  }
+}
+
+// Returns none for a comma, unless `right` is the rest of a series.
+fn connective_at(joint: Joint, right: Grouping, following: [Joint]) -> Connective? {
+  proved require following.size == terms_of(right).size - 1
+
+  claim every connective: Connective {
+    (result == connective) == stands_for(joint, connective, right, following)
+  }
+
+  match joint.joiner {
+    :word(written) => written
+    :proviso => :both
+    :comma => {
+      :join(item, closing, _) = right else return none
+      next = following[item.term_count() - 1]
+      if next.depth != joint.depth or next.joiner is :proviso | :word(:unless) { return none }
+      closing
+    }
+  }
+}
+
+fn Grouping.term_count(self) -> Size {
+  claim result == terms_of(self).size
+
+  if self is :join(left, _, right) { left.term_count() + right.term_count() } else { 1 }
 }
 
 pub fn all_groupings(terms: [Term], joints: [Joint]) -> List<Grouping> {
@@ -98,7 +148,7 @@ pub fn all_groupings(terms: [Term], joints: [Joint]) -> List<Grouping> {
 
     lefts = all_groupings(terms[..at + 1], joints[..at])
     rights = all_groupings(terms[at + 1..], joints[at + 1..])
-    groupings.append(all_joins(lefts, joint.connective, rights))
+    groupings.append(all_joins(lefts, joint, rights, joints[at + 1..]))
   }
 
   groupings
@@ -109,14 +159,23 @@ spec fn outermost(grouping: Grouping) -> Int {
   if grouping is :join(left, _, _) { terms_of(left).size - 1 } else { 0 }
 }
 
-fn all_joins(lefts: [Grouping], connective: Connective, rights: [Grouping]) -> List<Grouping> {
+fn all_joins(
+  lefts: [Grouping],
+  joint: Joint,
+  rights: [Grouping],
+  following: [Joint],
+) -> List<Grouping> {
+  proved require every right in rights { following.size == terms_of(right).size - 1 }
+
   claim every grouping: Grouping {
     result.has(grouping)
-      == (grouping is :join(left, middle, right)
+      == (grouping is :join(left, connective, right)
         and lefts.has(left)
-        and middle == connective
+        and stands_for(joint, connective, right, following)
         and rights.has(right))
   }
 
-  lefts.flat_map(left => rights.map(right => Grouping.join(left, connective, right)))
+  lefts.flat_map(left => rights.filter_map(right => {
+    Grouping.join(left, try connective_at(joint, right, following), right)
+  }))
 }

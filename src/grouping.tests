@@ -3,7 +3,7 @@ fn term(position: Position) -> Term { Term { position, condition: position } }
 test "the number of groupings is a Catalan number" {
   for joins, expected in [1, 1, 2, 5, 14, 42, 132, 429] {
     terms = List.filled_by(joins + 1, position => term(position))
-    expect all_groupings(terms, List.filled(joins, Joint { connective: :both })).size == expected
+    expect all_groupings(terms, List.filled(joins, Joint { joiner: :word(:both) })).size == expected
   }
 }
 

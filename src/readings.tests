@@ -2,7 +2,9 @@ import ./grouping { Connective, Joint, Position, Term, all_groupings }
 
 fn readings_of(conditions: [Position], connectives: [Connective]) -> List<Grouping> {
   terms = List.filled_by(conditions.size, at => Term { position: at, condition: conditions[at] })
-  distinct_readings(all_groupings(terms, connectives.map(connective => Joint { connective })))
+  distinct_readings(all_groupings(terms, connectives.map(connective => Joint {
+    joiner: :word(connective),
+  })))
 }
 
 test "a chain of ands, or of ors, has one reading" {

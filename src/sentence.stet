@@ -1,11 +1,13 @@
 // Reads a sentence such as "We cover [flood] or [storm] unless [the home is empty]."
 import unicode
-import ./grouping { Connective, Joint }
+import ./grouping { Connective, Joiner, Joint }
 
 // `opening` and `ending` are the text before the first condition and after the last, as written,
 // but without the parentheses of any group or the space just inside them.
 pub data Sentence { opening: Text, conditions: List<Text>, joints: List<Joint>, ending: Text }
   where conditions.size == joints.size + 1
+
+pub fn Sentence.has_series(self) -> Bool { @joints.any(joint => joint.joiner is :comma) }
 
 pub type Mistake =
   | unclosed_bracket
@@ -20,7 +22,7 @@ pub fn Mistake.advice(self) -> Text {
     :unopened_bracket => "A ] has no [ to open it."
     :empty_condition => "A pair of brackets is empty."
     :not_joined(after) => "Join [{after}] to the next condition with one connecting word, such as "
-      + "“and”, “or”, “unless”, “provided that” or “except”. "
+      + "“and”, “or”, “unless”, “provided that” or “except”, or with a comma in a series. "
       + "Any other words belong inside the brackets.\n"
       + "A full stop or a blank line separates two clauses."
     :stray_parenthesis => "A parenthesis between the conditions makes no group. "
@@ -77,17 +79,13 @@ pub fn parse(text: Str) -> Sentence? {
   Sentence { opening: groups.opening, conditions, joints: groups.joints, ending: groups.ending }
 }
 
-// The text between two conditions: any `)`s, then a connecting word, then any `(`s.
-data Gap { closed: Size, connective: Connective, opened: Size }
+// The text between two conditions: any `)`s, then a connecting word or a comma, then any `(`s.
+data Gap { closed: Size, joiner: Joiner, opened: Size }
 
 fn parse_gap(text: Str) -> Gap? {
   (closing, rest) = split_closing(text)
   (between, opening) = split_opening(rest)
-  Gap {
-    closed: closing.count(")"),
-    connective: try parse_connective(between),
-    opened: opening.count("("),
-  }
+  Gap { closed: closing.count(")"), joiner: try parse_joiner(between), opened: opening.count("(") }
 }
 
 // Splits off the `)`s that are just after a condition, with the space around them.
@@ -115,7 +113,7 @@ fn match_parentheses(opening: Str, gaps: [Gap], ending: Str) -> Groups {
 
     depth -= gap.closed
     spare = min(spare, depth)
-    joints.push(Joint { connective: gap.connective, depth })
+    joints.push(Joint { joiner: gap.joiner, depth })
     depth += gap.opened
   }
 
@@ -130,11 +128,13 @@ fn match_parentheses(opening: Str, gaps: [Gap], ending: Str) -> Groups {
 }
 
 // No other word is skipped, since it could change the meaning, as "not" would.
-fn parse_connective(between: Str) -> Connective? {
+fn parse_joiner(between: Str) -> Joiner? {
+  if between is "," | ";" { return :comma }
+
   words = unicode.words(unicode.trim_where(between, is_pause)).join(" ").lower_ascii()
-  if provisos.has(words) { return :both }
-  if exceptions.has(words) { return :unless }
-  Connective.all.first_where(connective => words == connective.word)
+  if provisos.has(words) { return :proviso }
+  if exceptions.has(words) { return :word(:unless) }
+  :word(try Connective.all.first_where(connective => words == connective.word))
 }
 
 pub fn is_pause(char: Char) -> Bool { char.is_space() or char is ',' | ';' }

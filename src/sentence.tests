@@ -2,7 +2,7 @@ test "a sentence is split into its parts" {
   expect parse("We cover [flood] OR [storm], unless [the home is empty] in full.") == Sentence {
     opening: "We cover ",
     conditions: ["flood", "storm", "the home is empty"],
-    joints: [Joint { connective: :either }, Joint { connective: :unless }],
+    joints: [Joint { joiner: :word(:either) }, Joint { joiner: :word(:unless) }],
     ending: " in full.",
   }
 }
@@ -22,8 +22,20 @@ expect parse("flood] or [storm]") fails :unopened_bracket
 expect parse("[flood] or storm]") fails :unopened_bracket
 expect parse("[flood] or [ ]") fails :empty_condition
 
-test "only one connecting word may stand between conditions" {
-  between = each("", ", ", " and not ", " and/or ", " or by ", " and and ", ". And ")
+test "only one connecting word, or one comma, may stand between conditions" {
+  between = each(
+    "",
+    " ",
+    "\n",
+    ",, ",
+    "; , ",
+    ": ",
+    " and not ",
+    " and/or ",
+    " or by ",
+    " and and ",
+    ". And ",
+  )
   expect parse("[a]{between}[b]") fails :not_joined("a")
 }
 

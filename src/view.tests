@@ -344,6 +344,57 @@ test "every reading keeps a group whole" {
   )
 }
 
+test "a series becomes one list" {
+  text = "We cover [fire], [smoke]; [lightning], or [explosion]."
+  expect verdicts(text) == ["1 reading"]
+  check_saved(text, """
+    We cover:
+    - at least one of these:
+        - [fire]
+        - [smoke]
+        - [lightning]
+        - [explosion]
+    """)
+}
+
+test "a later and may close a series, but a proviso can't" {
+  (last_item, closing, whole) = (
+    "[fire] or [smoke] or ([flood] and [occupied])",
+    "[fire] and ([smoke] or [flood]) and [occupied]",
+    "([fire] or [smoke] or [flood]) and [occupied]",
+  )
+  check_readings("We cover [fire], [smoke] or [flood] and [occupied].", [last_item, closing, whole])
+  check_readings("We cover [fire], [smoke] or [flood], Provided\n  that [occupied].", [
+    last_item,
+    whole,
+  ])
+}
+
+test "an exception may take in a whole series, or be its first item" {
+  text = "We cover [damage] excluding [wear], [rot] or [vermin]."
+  check_readings(text, [
+    "[damage] unless ([wear] or [rot] or [vermin])",
+    "([damage] unless [wear]) or [rot] or [vermin]",
+  ])
+  expect screen_after(text)
+    .contains("True: [rot]\nFalse: [damage], [wear], [vermin]\nCovered by 2.")
+  expect verdicts("We cover [damage] unless [wear] or [rot] or [vermin].") == ["3 readings"]
+}
+
+test "a series that nothing closes is unchecked, and the advice says what it needs" {
+  text = each("[a], [b].", "[a], [b] if [c].", "[a], ([b] or [c]).", "([a], [b]) or [c].")
+  expect verdicts(text) == ["unchecked"]
+  expect screen_after(text).contains("A series needs its “and” or “or”")
+}
+
+test "so is a sentence with anything else between its conditions" {
+  text =
+    each("[a] or ([b] and [c].", "[a] (unless [b]) or [c].", "[a] and not [b].", "[a]\n[b] or [c].")
+  expect verdicts(text) == ["unchecked"]
+}
+
+expect verdicts("We cover [fire], [flood] or [storm] while the home is occupied.") == ["1 reading?"]
+
 test "a list that was saved with the next item inside it is unchecked" {
   list = "- all of these:\n    - [flood]\n    - [storm]"
   saved = "We cover:\n    (a) loss from:\n{list}\n    (b) theft."
