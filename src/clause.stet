@@ -3,11 +3,17 @@ import unicode
 import ./analysis { Analysis, analyze }
 import ./grouping { max_conditions }
 import ./list_text
-import ./sentence { Mistake }
+import ./markers { is_label }
+import ./sentence { Mistake, Sentence }
 
 pub type Finding = no_conditions | list | checked(Analysis) | unchecked(Obstacle)
 
-pub type Obstacle = too_many_conditions(Size) | mistake(Mistake) | unclosed_series | damaged_list
+pub type Obstacle =
+  | too_many_conditions(Size)
+  | mistake(Mistake)
+  | unclosed_series
+  | opening_phrase
+  | damaged_list
 
 // `loose_words` are words outside the conditions that could change what the clause covers, and that
 // its readings take no account of.
@@ -37,10 +43,11 @@ const proviso_words: List<Text> = [
 pub fn Clause.new(text: Str) -> Clause {
   claim result.text == text
 
-  // A sentence that can be read is checked, unless it's too long or has no grouping.
+  // A sentence that can be read is checked, unless it's too long, has no grouping or has a comma
+  // that may end an opening phrase.
   claim if not list_text.has_list(text) {
     if sentence.parse(text) returns some(written) {
-      if analyze(written) is not none {
+      if analyze(written) is not none and not may_have_opening_phrase(written) {
         result.finding is :checked(found) and found.sentence == written
       } else {
         result.finding is :unchecked(_)
@@ -59,12 +66,33 @@ pub fn Clause.new(text: Str) -> Clause {
   if count > max_conditions { return unchecked(text, :too_many_conditions(count)) }
 
   found = analyze(written) else return unchecked(text, :unclosed_series)
+  if may_have_opening_phrase(written) { return unchecked(text, :opening_phrase) }
+
   loose_words = loose_words_around(written.opening, written.ending)
   Clause { text, finding: :checked(found), loose_words }
 }
 
 fn unchecked(text: Str, take obstacle: Obstacle) -> Clause {
   Clause { text, finding: :unchecked(obstacle) }
+}
+
+// In "If [occupied], [flood] or [storm] is covered", what looks like a series isn't one.
+fn may_have_opening_phrase(written: Sentence) -> Bool {
+  written.joints.any(joint => joint.joiner is :comma and joint.depth == 0)
+    and has_own_words(written.ending)
+    and phrases_in(written.opening).any(phrase => proviso_words.has(phrase))
+}
+
+// A label after the sentence's end, as in ". b.", isn't its own. A line break would give that to
+// the next clause, and wrapping a line mustn't make an unchecked sentence look clear.
+fn has_own_words(ending: Str) -> Bool {
+  words = unicode.words(ending)
+  first = words.find_where(word => {
+    word.chars.any(char => unicode.is_letter(char) or unicode.is_digit(char))
+  }) else return false
+
+  has_ended = first > 0 and words[first - 1].bytes.last() is some('.' | '?' | '!')
+  not (has_ended and words[first..].all(is_label))
 }
 
 fn loose_words_around(before: Str, after: Str) -> List<Text> {

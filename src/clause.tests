@@ -135,3 +135,19 @@ test "a series of eight conditions is checked, and one of nine isn't" {
   expect Clause("[a], ".repeat(6) + "[b] or [c]").reading_count() == 1
   expect Clause("[a], ".repeat(7) + "[b] or [c]").finding is :unchecked(:too_many_conditions(9))
 }
+
+test "a series outside parentheses is unchecked between an opening word and more words" {
+  opening = each(provisos[..]).upper_ascii().replace(" ", "\n") + each(" ", " the home is in\n")
+  ending = each(" is covered.", ", we pay", "\n- theft", " £500.", " x.", ". and so on")
+  for series in ["[a], [b] or [c]", "[a] and [b]; ([c] or [d]) and [e]", "(as [a], [b] or [c])"] {
+    expect Clause(opening + series + ending).finding is :unchecked(:opening_phrase)
+    expect Clause(opening + series + each("", ".", " ; ", ").")).finding is :checked(_)
+    expect Clause("A gift: " + series + ending).finding is :checked(_)
+  }
+
+  for others in ["([a], [b] or [c])", "[a] and ([b], [c] or [d])", "[a], or [b]"] {
+    expect Clause(opening + others + ending).finding is :checked(_)
+  }
+}
+
+expect Clause("If [a], [b] is covered.").finding is :unchecked(:unclosed_series)

@@ -110,6 +110,10 @@ const phrases = [
   "[d]",
   "PROVIDED THAT [e]",
   "(unless [f])",
+  ", [g] or [h]",
+  "but not ( [i]",
+  ")",
+  ".",
   ", or",
   "We pay",
   "other than",
@@ -137,7 +141,7 @@ fn flagged_brackets(text: Str) -> List<Bool> {
 }
 
 test "wrapping never makes an ambiguous, unchecked or warned sentence look clear" (drawn: Phrases) {
-  var text = "We cover [a]"
+  var text: Text = each("We cover [a]", "As long as [a] , [b] or [c]")
   for phrase in drawn {
     text.add(if phrase.starts_line { "\n" } else { " " })
     text.add(phrases[phrase.choice % phrases.size])

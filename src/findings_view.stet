@@ -81,6 +81,8 @@ fn explanation(obstacle: Obstacle) -> Text {
     :mistake(mistake) => mistake.advice()
     :unclosed_series => "A series needs its “and” or “or”, as in “[a], [b] or [c]”. "
       + "No other word closes one, and no parenthesis can part that word from its commas."
+    :opening_phrase => "A comma here may end an opening phrase, or be part of a series.\n"
+      + "If it's a series, put the series in parentheses, as in “If ([a], [b] or [c]), we pay.”"
     :damaged_list =>
       "A list needs one heading or [condition] on each line, indented below its heading. "
         + "The line after it can't be further right than its first line."

@@ -395,6 +395,29 @@ test "so is a sentence with anything else between its conditions" {
 
 expect verdicts("We cover [fire], [flood] or [storm] while the home is occupied.") == ["1 reading?"]
 
+test "a comma that may end an opening phrase is unchecked, and the advice says what to do" {
+  text = "If [occupied], [flood] or [storm] is covered."
+  expect verdicts(text) == ["unchecked"]
+  expect screen_after(text).contains("put the series in parentheses")
+}
+
+test "a series with an opening word or closing words is checked, and with both in parentheses" {
+  series = "[fire], [flood] or [storm]"
+  list = "- at least one of these:\n    - [fire]\n    - [flood]\n    - [storm]"
+  (text, saved) = each(
+    ("We pay if {series}.", "We pay if:\n{list}"),
+    ("We cover {series} up to £500.", "We cover:\n{list}\nup to £500."),
+    ("If ({series}), we pay.", "If:\n{list}\nwe pay."),
+  )
+  expect verdicts(text) == ["1 reading"]
+  check_saved(text, saved)
+}
+
+test "the next sentence's label doesn't count as words after a series, on any line" {
+  text = "a. We pay if [fire], [flood] or [storm].{each(" ", "\n")}b. We pay [theft]."
+  expect verdicts(text) == ["1 reading", "1 reading"]
+}
+
 test "a list that was saved with the next item inside it is unchecked" {
   list = "- all of these:\n    - [flood]\n    - [storm]"
   saved = "We cover:\n    (a) loss from:\n{list}\n    (b) theft."
