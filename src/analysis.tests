@@ -1,3 +1,4 @@
+import ./model { Draft, Group }
 import ./reader { reading_covers }
 import ./samples { Link, Links, analyzed, case_for, chain, every_chain, every_combination }
 
@@ -35,32 +36,25 @@ test "nine conditions are too many, even if they repeat" {
   expect analyze(written) is none
 }
 
-// A model with no trees, which returns the truth table of each meaning that a chain can have.
-fn meanings(first: Int, links: [Link], combinations: [List<Bool>]) -> Set<List<Bool>> {
-  var tables = Set<List<Bool>>()
-  if links.is_empty() { tables.add(combinations.map(truths => truths[first])) }
-  for at, link in links {
-    rights = meanings(link.name, links[at + 1..], combinations)
-    for left in meanings(first, links[..at], combinations) {
-      for right in rights {
-        tables.add(List.filled_by(combinations.size, row => match samples.words[link.word] {
-          "and" => left[row] and right[row]
-          "or" => left[row] or right[row]
-          else => left[row] and not right[row]
-        }))
-      }
-    }
+// The model's readings are truth tables, with a row for each of `every_combination`.
+fn check_draft(draft: Draft) {
+  combinations = every_combination((draft.names.max() else 0) + 1)
+  expected = draft.meanings(combinations).keys().sorted()
+  found = analyze(sentence.parse(draft.written()) else panic("it has conditions")) else {
+    expect expected.is_empty()
+    return
   }
 
-  tables
+  cases = combinations.map(truths => case_for(found, truths))
+  expect found.readings.map(reading => cases.map(case => reading.covers(case))).sorted() == expected
 }
 
 fn check_against_model(links: [Link]) {
-  combinations = every_combination((links.map(link => link.name).max() else 0) + 1)
-  found = analyzed(chain(links))
-  cases = combinations.map(truths => case_for(found, truths))
-  tables = found.readings.map(reading => cases.map(case => reading.covers(case)))
-  expect tables.sorted() == meanings(0, links, combinations).keys().sorted()
+  check_draft(Draft {
+    names: [0] + links.map(link => link.name),
+    joiners: links.map(link => samples.words[link.word]),
+    capitals: [false] + links.map(link => link.is_upper),
+  })
 }
 
 test "every short sentence has each of the model's meanings once" {
@@ -68,6 +62,63 @@ test "every short sentence has each of the model's meanings once" {
 }
 
 test "so does a long one, or one with repeats" (links: Links) { check_against_model(links) }
+
+fn every_wording(size: Size) -> List<List<Text>> {
+  if size == 0 { return [[]] }
+  every_wording(size - 1)
+    .flat_map(earlier => ["and", "or", "unless", "if", ","].map(joiner => earlier + [copy joiner]))
+}
+
+fn distinct_draft(take joiners: List<Text>) -> Draft {
+  names = List.filled_by(joiners.size + 1, name => name)
+  Draft { names, joiners, capitals: List.filled(names.size, false) }
+}
+
+test "so does every short sentence with series and provisos" {
+  for joiners in every_wording(each(1..=4)) { check_draft(distinct_draft(joiners)) }
+}
+
+test "so does every sentence of four conditions, with any groups" {
+  inner: List<Group> = [(0, 1), (1, 2), (2, 3), (0, 2), (1, 3)]
+  (one, other) = (each(inner), each(inner))
+  for joiners in every_wording(3) {
+    var draft = distinct_draft(joiners)
+    draft.add_group(one)
+    draft.add_group(other)
+    check_draft(draft)
+  }
+}
+
+data Step { name: samples.NameIndex, kind: u8, variant: u8 }
+type Steps = List<Step> where it.size <= 7
+type Places = List<(u8, u8)> where it.size <= 4
+
+// Commas, "and" and "or" are drawn most often, so that many series are closed.
+fn Step.joiner(self) -> Str {
+  match @kind % 9 {
+    0 | 1 | 2 => [",", ";"][@variant % 2]
+    3 | 4 => "or"
+    5 | 6 => "and"
+    7 => samples.provisos[@variant % samples.provisos.size]
+    else => samples.exceptions[@variant % samples.exceptions.size]
+  }
+}
+
+test "so does a long sentence with series, provisos and groups" (steps: Steps, places: Places) {
+  var draft = distinct_draft(steps.map(step => step.joiner()))
+  if each(false, true) { draft.names = [0] + steps.map(step => step.name) }
+  for (a, b) in places {
+    (one, other) = (a % draft.names.size, b % draft.names.size)
+    draft.add_group((min(one, other), max(one, other)))
+  }
+
+  check_draft(draft)
+}
+
+test "so does the longest one, with series inside series" {
+  joiners = each(", , , or and or and", ", or , and , or and", "unless , , or if , and")
+  check_draft(distinct_draft(joiners.words().map(word => copy word)))
+}
 
 test "a reading is shown with parentheses that give its meaning" (links: Links, choice: u16) {
   found = analyzed(chain(links))
