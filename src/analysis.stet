@@ -1,8 +1,8 @@
 // Works out a sentence's readings.
 import unicode
 import ./grouping {
-  Case, Connective, Grouping, Position, Term, all_groupings, holds, is_covered, max_conditions,
-  spells, terms_of,
+  Case, Connective, Grouping, Position, Term, all_groupings, has_comma, holds, is_covered,
+  max_conditions, spells, terms_of,
 }
 import ./readings { Example, agree, all_differ, distinct_readings, separates, separating_example }
 import ./sentence { Sentence }
@@ -39,7 +39,7 @@ pub fn analyze(written: Sentence) -> Analysis? {
     }
   }
 
-  claim if written.conditions.size <= 8 and not written.has_series() { result is not none }
+  claim if written.conditions.size <= 8 and not has_comma(written.joints) { result is not none }
   claim if result is some(analysis) { analysis.sentence == written }
 
   // Two mentions are one condition just if their wordings have the same key.

@@ -1,7 +1,7 @@
 // A piece of wording, and what the editor finds in it.
 import unicode
 import ./analysis { Analysis, analyze }
-import ./grouping { max_conditions }
+import ./grouping { has_comma, max_conditions }
 import ./list_text
 import ./markers { is_label }
 import ./sentence { Mistake, Sentence }
@@ -51,6 +51,15 @@ pub fn Clause.new(text: Str) -> Clause {
         result.finding is :checked(found) and found.sentence == written
       } else {
         result.finding is :unchecked(_)
+      }
+    }
+  }
+
+  // With no series, only its length can leave it unchecked.
+  claim if not list_text.has_list(text) {
+    if sentence.parse(text) returns some(written) {
+      if written.conditions.size <= 8 and not has_comma(written.joints) {
+        result.finding is :checked(_)
       }
     }
   }

@@ -21,6 +21,10 @@ pub type Joiner = word(Connective) | proviso | comma
 // What stands between two conditions. `depth` is the number of groups in parentheses that it's in.
 pub data Joint { joiner: Joiner, depth: Size = 0 }
 
+pub spec fn has_comma(joints: [Joint]) -> Bool {
+  any joint in joints { joint.joiner is :comma }
+}
+
 // A combination of conditions, with a bit set for each one that holds.
 pub type Case = u8
 
@@ -135,20 +139,32 @@ pub fn all_groupings(terms: [Term], joints: [Joint]) -> List<Grouping> {
     if spells(grouping, terms, joints) { result.has(grouping) }
   }
 
+  // Only a series can leave a sentence with none.
+  claim if not has_comma(joints) { result.size >= 1 }
+
   if joints.is_empty() { return [:term(terms[0])] }
 
+  spec shallowest = joints.find_min_by(joint => joint.depth) else 0
   var groupings = List<Grouping>()
   for at, joint in joints {
     invariant every grouping: Grouping {
       if spells(grouping, terms, joints) and outermost(grouping) < at { groupings.has(grouping) }
     }
 
+    invariant if not has_comma(joints) and shallowest < at { groupings.size >= 1 }
+
     // Parting the sentence here would split a group.
     if joints.any(other => other.depth < joint.depth) { continue }
 
     lefts = all_groupings(terms[..at + 1], joints[..at])
     rights = all_groupings(terms[at + 1..], joints[at + 1..])
-    groupings.append(all_joins(lefts, joint, rights, joints[at + 1..]))
+    joins = all_joins(lefts, joint, rights, joints[at + 1..])
+    prove if not has_comma(joints) {
+      connective_at(joint, rights[0], joints[at + 1..]) is some(connective)
+        and joins.has(Grouping.join(lefts[0], connective, rights[0]))
+    }
+
+    groupings.append(joins)
   }
 
   groupings

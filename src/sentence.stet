@@ -7,8 +7,6 @@ import ./grouping { Connective, Joiner, Joint }
 pub data Sentence { opening: Text, conditions: List<Text>, joints: List<Joint>, ending: Text }
   where conditions.size == joints.size + 1
 
-pub fn Sentence.has_series(self) -> Bool { @joints.any(joint => joint.joiner is :comma) }
-
 pub type Mistake =
   | unclosed_bracket
   | unopened_bracket
