@@ -104,6 +104,37 @@ spec fn stands_for(
   }
 }
 
+// No reading splits what's in parentheses.
+pub proof fn groups_stay_whole(grouping: Grouping, joints: [Joint], first: Int, last: Int) {
+  require fits(grouping, joints), is_group(joints, first, last)
+  claim has_part(grouping, first, last)
+
+  if grouping is :join(left, _, right) {
+    at = outermost(grouping)
+    if last <= at { groups_stay_whole(left, joints[..at], first, last) }
+    if first > at {
+      groups_stay_whole(right, joints[at + 1..], first - at - 1, last - at - 1)
+    }
+  }
+}
+
+// Whether the joints between these two conditions are all deeper than the joint on either side.
+spec fn is_group(joints: [Joint], first: Int, last: Int) -> Bool {
+  0 <= first <= last <= joints.size and every at in first..last {
+    (first == 0 or joints[first - 1].depth < joints[at].depth)
+      and (last == joints.size or joints[last].depth < joints[at].depth)
+  }
+}
+
+// Whether the grouping, or a side of one of its joins, has just the conditions `first` to `last`.
+spec fn has_part(grouping: Grouping, first: Int, last: Int) -> Bool {
+  if first == 0 and last == terms_of(grouping).size - 1 { return true }
+
+  :join(left, _, right) = grouping else return false
+  skipped = terms_of(left).size
+  has_part(left, first, last) or has_part(right, first - skipped, last - skipped)
+}
+
 // Returns none for a comma, unless `right` is the rest of a series.
 fn connective_at(joint: Joint, right: Grouping, following: [Joint]) -> Connective? {
   proved require following.size == terms_of(right).size - 1
