@@ -60,7 +60,16 @@ fn main() {
   // Finish the clause, open its readings, move down to the second and choose it.
   terminal.add("\r\r\x1b[B\r".bytes)
   wait_for(terminal, edit screen, "╭ list")
-  terminal.add("q".bytes)
+
+  // A draft is checked as it's typed, even a long series in deeply nested parentheses.
+  series = "(".repeat(9999) + "[a]" + ", [b])".repeat(9998) + " or [last])"
+  terminal.add("a[a], [b] or ([c] if [d]) and [e]".bytes)
+  wait_for(terminal, edit screen, "╭ 3 readings")
+  terminal.add("\x1b[200~; {series}\x1b[201~".bytes)
+  wait_for(terminal, edit screen, "It has 10005 conditions")
+  terminal.add("\r".bytes)
+  wait_for(terminal, edit screen, "2 unchecked")
+  terminal.add("uq".bytes)
 
   // Read to the end, since it can't end while the terminal's buffer is full.
   while tasks.limit_waits(10s, () => terminal.next()) is not none {}
