@@ -11,3 +11,5 @@ and [the heating is off] or [the pipes were not drained].
 
 5. We cover [hail] or [snow] or [ice] or [wind] or [rain] or [lightning]
 or [falling trees] and [the roof is sound] unless [the home is being built].
+
+6. We cover ([theft] or [damage]) excluding [wear], [rot] or [vermin].
