@@ -56,7 +56,6 @@ pub fn parse(text: Str) -> Sentence? {
   var conditions = List<Text>(), gaps = List<Gap>(), following: Str = ""
   pieces = try bracketed
   prove pieces.bytes.parts('[').size == text.bytes.count_of('[') by {
-    prove text.bytes == opening.bytes + ['['] + pieces.bytes
     one_more_part_than_separators(pieces.bytes, '[')
   }
 
