@@ -23,11 +23,9 @@
 ## Other rules
 - "A unless B" means A and not B.
 - A sentence is checked if it has up to 8 conditions, counting repeats.
-- Commas and semicolons beside a connecting word settle no grouping.
 - Differently worded conditions are independent, so an example may have both [under 18] and [over 65].
 - Conditions that differ only in capitals, or in how much space is around their words, are the same condition, as [Maße] and [Masse] are. Each mention keeps its own wording in a list, apart from spaces at its ends and line breaks, which become a space.
 - Between two conditions, apart from the parentheses of groups, there's exactly one connecting word, or else exactly one comma or semicolon. Anything else, such as "and not", "and/or", ",," or "provided, that", leaves the clause unchecked, as do unmatched or empty brackets.
-- Only "and" or "or" itself closes a series, and only one that's in the same groups as the series' commas. Each way of finding the items is a grouping.
 - A group may hold one condition, or all of them. A `(` with a comma or any word between it and the condition starts no group, and nor does one whose matching `)` has.
 - A series is "outside parentheses" unless it's in a group, so `If water (such as [a], [b] or [c]) gets in, we pay.` is unchecked. Any letter or digit after the last condition counts as words, apart from labels after the sentence's end, as in `[c]. b.`, which a line break would give to the next clause.
 - If a sentence is unchecked for several reasons, the advice is about what can't be read, then too many conditions, then a series that nothing closes, and last an opening phrase.
