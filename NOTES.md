@@ -1,11 +1,11 @@
 # Notes
 
 ## Open questions
-- Should other opening phrases leave a series unchecked? The ticket names only the words that warn after the conditions, and only if words follow the last one. So `For [tenants], [fire] or [theft] is covered.` and `Whenever [occupied], [flood] or [storm] is covered.` are each read as a series of three, and are green.
+- Should readings that differ only in a case that can't happen count as one? The ticket doesn't say. They do, since no example could separate them without breaking rule 3 or 16. So `We cover [occupied] or [drained] unless [not occupied].` had 2 readings, and is now a green "1 reading".
 
 ## Rules that must always hold
 1. No way of grouping my clause, with its series and provisos, is missed, and none is made up.
-2. Readings that agree on every combination of conditions count as one.
+2. Readings that agree on every combination of conditions that could happen count as one.
 3. Each example really separates the readings shown: one covers it and the other excludes it.
 4. The rewritten list has exactly the meaning that I chose.
 5. The rewritten list keeps every condition's wording.
@@ -19,11 +19,13 @@
 13. A clause with a warning word before or after its conditions is never green, however its lines are wrapped.
 14. No reading splits what I put in parentheses.
 15. A reading typed just as the screen shows it has one reading, with the same meaning.
+16. No example has a condition and its opposite both true, or both false.
 
 ## Other rules
 - "A unless B" means A and not B.
 - A sentence is checked if it has up to 8 conditions, counting repeats.
-- Differently worded conditions are independent, so an example may have both [under 18] and [over 65].
+- Two conditions in one sentence are opposites if one is just the word "not", a space and then the other, whatever their capitals, spacing and line breaks. A case could happen if just one of each such pair is true. Other differently worded conditions are independent, so an example may have both [under 18] and [over 65].
+- [not not let] is the opposite of [not let], so in a sentence that also has [let], it's true just when [let] is. With no [not let] in the sentence, those two are independent.
 - Conditions that differ only in capitals, or in how much space is around their words, are the same condition, as [Maße] and [Masse] are. Each mention keeps its own wording in a list, apart from spaces at its ends and line breaks, which become a space.
 - Between two conditions, apart from the parentheses of groups, there's exactly one connecting word, or else exactly one comma or semicolon. Anything else, such as "and not", "and/or", ",," or "provided, that", leaves the clause unchecked, as do unmatched or empty brackets.
 - A group may hold one condition, or all of them. A `(` with a comma or any word between it and the condition starts no group, and nor does one whose matching `)` has.
@@ -35,7 +37,7 @@
 - The full stop of a label at the start of a line, after any indentation, ends no sentence. A label is a number such as 2 or 4.1, one letter, or a Roman numeral made of i, v and x, in either case.
 - After a sentence's end, a line with a lower-case label such as `b.` starts a new clause if the words after the label would.
 - Text with no brackets is kept and listed, but isn't checked. A sentence with one condition isn't rewritten.
-- An example has as few true conditions as it can.
+- Of the cases that could happen, an example has as few true conditions as it can. A true [not occupied] counts like any other.
 - A list gets a paragraph of its own, even if another clause shared its line. The words before the first condition go above it, and those after the last go below it, with their own line breaks and indentation. Those above get a colon, unless they end in `:`, `.`, `?` or `!`, or their last line has only bullets and labels. A line such as `- none of these` is left with no colon, even one that it had, so that it isn't taken for the list's heading. A lone full stop, and commas or semicolons next to the list, are dropped.
 - A rewrite first drops each group's parentheses and the space just inside them, including line breaks. The rules for a list's layout apply to what's left.
 - A list starts as far right as the line that held its first condition, even if that's an unindented second line of an item, and four columns further if that line starts with a bullet or a label. A sentence that began in mid-line moves to the left edge, and is measured from there.
