@@ -4,12 +4,15 @@ import ./grouping {
   Case, Connective, Grouping, Position, Term, all_groupings, has_comma, holds, is_covered,
   max_conditions, spells, terms_of,
 }
-import ./readings { Example, agree, all_differ, distinct_readings, separates, separating_example }
+import ./readings {
+  Example, Pair, agree, all_differ, distinct_readings, separates, separating_example,
+}
 import ./sentence { Sentence }
 
 pub type Analysis {
   pub readonly sentence: Sentence,
   pub readonly terms: List<Term>,
+  pub readonly opposites: List<Pair>,
   pub readonly readings: List<Grouping>,
 }
   claim @terms.size == @sentence.conditions.size
@@ -24,10 +27,10 @@ pub type Analysis {
   claim every reading in @readings { spells(reading, @terms, @sentence.joints) }
   claim every candidate: Grouping {
     if spells(candidate, @terms, @sentence.joints) {
-      any reading in @readings { agree(candidate, reading) }
+      any reading in @readings { agree(candidate, reading, @opposites) }
     }
   }
-  claim all_differ(@readings)
+  claim all_differ(@readings, @opposites)
   claim @readings.size >= 1
 
 // Returns none if the sentence has too many conditions to check, or a series that nothing closes.
@@ -35,7 +38,7 @@ pub fn analyze(written: Sentence) -> Analysis? {
   claim if written.conditions.size > 8 { result is none }
   claim if written.conditions.size <= 8 {
     every candidate: Grouping {
-      if spells(candidate, terms_in(written), written.joints) { result is not none }
+      if spells(candidate, identify(keys_in(written)), written.joints) { result is not none }
     }
   }
 
@@ -55,17 +58,22 @@ pub fn analyze(written: Sentence) -> Analysis? {
 
   if written.conditions.size > max_conditions { return none }
 
-  terms = terms_in(written)
+  keys = keys_in(written)
+  terms = identify(keys)
   groupings = all_groupings(terms, written.joints)
   if groupings.is_empty() { return none }
 
-  Analysis { sentence: written, terms, readings: distinct_readings(groupings) }
+  opposites = find_opposites(keys)
+  Analysis {
+    sentence: written,
+    terms,
+    opposites,
+    readings: distinct_readings(groupings, opposites),
+  }
 }
 
-fn terms_in(written: Sentence) -> List<Term> {
-  require written.conditions.size <= max_conditions
-
-  identify(written.conditions.map(wording => condition_key(wording)))
+fn keys_in(written: Sentence) -> List<Text> {
+  written.conditions.map(wording => condition_key(wording))
 }
 
 // Wordings that differ only in capitals or spacing name the same condition.
@@ -90,6 +98,16 @@ fn identify(keys: [Text]) -> List<Term> {
   })
 }
 
+// Each pair has the first mention of both its conditions, as a Case does.
+fn find_opposites(keys: [Text]) -> List<Pair> {
+  require keys.size <= max_conditions
+
+  keys.filter_map(key => Pair {
+    plain: try keys.find_where(other => key.strip_prefix("not ") == other),
+    negated: try keys.find(key),
+  })
+}
+
 // Any two readings have a case that one of them covers and the other excludes.
 pub fn Analysis.example(self, a: Size, b: Size) -> Example {
   require a < @readings.size, b < @readings.size, a != b
@@ -100,7 +118,7 @@ pub fn Analysis.example(self, a: Size, b: Size) -> Example {
 
   // No case that separates them has fewer of the sentence's conditions true.
   claim every case: Case {
-    if separates(case, @readings[a], @readings[b]) {
+    if separates(case, @readings[a], @readings[b], @opposites) {
       true_count(@terms, result.case) <= true_count(@terms, case)
     }
   } by {
@@ -110,7 +128,7 @@ pub fn Analysis.example(self, a: Size, b: Size) -> Example {
     prove without_unused_bits(@terms, result.case).count_ones() <= result.case.count_ones()
   }
 
-  found = separating_example(@readings, a, b)
+  found = separating_example(@readings, a, b, @opposites)
 
   // So the panic below can't happen.
   prove found is not none

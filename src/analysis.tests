@@ -31,6 +31,12 @@ test "a repeated condition is one condition, and each mention keeps its wording"
 
 expect readings_of("[Maße] or [a] and [Masse]") == ["[Maße] or ([a] and [Masse])"]
 
+test "readings that differ only in a case that can't happen count as one" {
+  expect readings_of("[occupied] or [drained] unless [empty]").size == 2
+  expect readings_of("[occupied] or [drained] unless [not occupied]")
+    == ["[occupied] or ([drained] unless [not occupied])"]
+}
+
 test "nine conditions are too many, even if they repeat" {
   written = sentence.parse("[a]" + " or [a]".repeat(8)) else panic("it has conditions")
   expect analyze(written) is none

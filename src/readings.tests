@@ -2,9 +2,8 @@ import ./grouping { Connective, Joint, Position, Term, all_groupings }
 
 fn readings_of(conditions: [Position], connectives: [Connective]) -> List<Grouping> {
   terms = List.filled_by(conditions.size, at => Term { position: at, condition: conditions[at] })
-  distinct_readings(all_groupings(terms, connectives.map(connective => Joint {
-    joiner: :word(connective),
-  })))
+  joints = connectives.map(connective => Joint { joiner: :word(connective) })
+  distinct_readings(all_groupings(terms, joints), [])
 }
 
 test "a chain of ands, or of ors, has one reading" {
@@ -23,7 +22,7 @@ test "a repeated condition can make groupings agree" {
 test "a flood in an empty home separates the readings of flood or storm and occupied" {
   readings = readings_of([0, 1, 2], [:either, :both])
   flood_only = Example { case: 0b001, covered_by: 0, excluded_by: 1 }
-  expect separating_example(readings, 0, 1) == flood_only
-  expect separating_example(readings, 1, 0) == flood_only
-  expect separating_example(readings, 1, 1) is none
+  expect separating_example(readings, 0, 1, []) == flood_only
+  expect separating_example(readings, 1, 0, []) == flood_only
+  expect separating_example(readings, 1, 1, []) is none
 }
