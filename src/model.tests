@@ -1,6 +1,6 @@
 // A slow model of what a sentence can mean, written from the ticket's words. It has no trees and no
 // depths, and tries each way of finding a series' items. A meaning is a truth table.
-import ./samples { provisos }
+import ./samples { every_combination, provisos }
 
 // The places of a group's first and last conditions.
 pub type Group = (Int, Int)
@@ -98,4 +98,28 @@ fn joined(lefts: Meanings, word: Str, rights: Meanings) -> Meanings {
   }
 
   found
+}
+
+// Wordings to put in place of c0 to c7, most of which have an opposite among the others.
+pub const wordings = [
+  "let", "not let", "listed", "not listed", "not not let", "not alarmed", "alarmed", "flood",
+]
+
+// A capital C stands for the wording in capitals, with other spacing.
+pub fn with_wordings(text: Str) -> Text {
+  var worded = copy text
+  for name, wording in wordings {
+    worded = worded
+      .replace("[c{name}]", "[{wording}]")
+      .replace("[C{name}]", "[{wording.upper_ascii().replace(" ", "\n  ")}]")
+  }
+
+  worded
+}
+
+// The combinations of `wordings` in which just one of any two opposites in the sentence is true.
+pub fn Draft.possible_combinations(self) -> List<List<Bool>> {
+  every_combination(wordings.size).filter(truths => @names.all(a => @names.all(b => {
+    wordings[a] != "not {wordings[b]}" or truths[a] != truths[b]
+  })))
 }

@@ -1,6 +1,9 @@
 // What the editor shows for a sentence that has a condition and its opposite.
 import ./editor { Editor }
 import ./findings_view
+import ./model { Draft, with_wordings, wordings }
+import ./reader { bracketed, reading_covers }
+import ./samples { Link, Links, analyzed, every_chain }
 
 const drained = "We cover [flood] or [storm] if ([occupied] or ([not occupied] and [drained]))."
 
@@ -105,4 +108,75 @@ test "a list gives each of two opposites as it was written" {
 
 test "each mention of an opposite counts toward the limit" {
   expect screen_after("[let]" + " or [not let]".repeat(8)).contains("It has 9 conditions")
+}
+
+// Puts c0 to c7 back in place of the model's wordings, so that the reader can evaluate the text.
+fn with_names(text: Str) -> Text {
+  var named = text.lower_ascii()
+  for name, wording in wordings { named = named.replace("[{wording}]", "[c{name}]") }
+  named
+}
+
+fn between(text: Str, start: Str, end: Str) -> Str {
+  (text.cut_text(start).1 else panic("{start} is missing")).cut_text(end).0
+}
+
+fn names_in(conditions: Str) -> List<Int> {
+  bracketed(conditions).map(name => samples.name_index(name))
+}
+
+// The sentence has each of the model's meanings once, and `keys` lead to a case that could happen.
+fn check_against_model(links: [Link], keys: Str) {
+  draft = Draft {
+    names: [0] + links.map(link => link.name),
+    joiners: links.map(link => samples.words[link.word]),
+    capitals: [false] + links.map(link => link.is_upper),
+  }
+
+  text = with_wordings(draft.written())
+  possible = draft.possible_combinations()
+  found = analyzed(text)
+  meanings = found.readings
+    .map(reading => with_names(found.parenthesized(reading)))
+    .map(reading => possible.map(truths => reading_covers(reading, truths)))
+  expect meanings.sorted() == draft.meanings(possible).keys().sorted()
+
+  screen = with_names(screen_after(text, keys))
+  expect screen.contains("a case where it matters") == (meanings.size > 1)
+  if meanings.size == 1 { return }
+
+  true_names = names_in(between(screen, "true: ", " false: "))
+  false_names = names_in(between(screen, " false: ", " covered by "))
+  expect (true_names + false_names).sorted() == Set.of(draft.names).keys().sorted()
+
+  covering = between(screen.cut_text(" covered by ").1 else "", ". ", " excluded by ")
+  excluding = between(screen.cut_text(" excluded by ").1 else "", ". ", " ╰")
+  shown = List.filled_by(wordings.size, name => true_names.has(name))
+  expect possible.has(shown)
+  expect reading_covers(covering, shown) and not reading_covers(excluding, shown)
+
+  for truths in possible {
+    if truths.count(is_true => is_true) < true_names.size {
+      expect reading_covers(covering, truths) == reading_covers(excluding, truths)
+    }
+  }
+}
+
+type Arrows = List<Bool> where it.size <= 6
+
+test "readings and examples go by the cases that could happen" (links: Links, arrows: Arrows) {
+  moves = arrows.map(is_down => if is_down { "\x1b[B" } else { "\x1b[C" }).join("")
+  check_against_model(links, if arrows.is_empty() { "" } else { "\r{moves}" })
+}
+
+test "so they do in every sentence of three conditions that starts with [let]" {
+  names = [each(0..5), each(0..5)]
+  for links in every_chain(2) {
+    check_against_model(List.filled_by(2, at => Link { ..links[at], name: names[at] }), "")
+  }
+}
+
+test "so they do in the longest sentence" {
+  word = each(0..3)
+  check_against_model(List.filled_by(7, at => Link { word: (word + at) % 3, name: at + 1 }), "")
 }
