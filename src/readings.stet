@@ -10,10 +10,12 @@ pub spec fn could_happen(case: Case, opposites: [Pair]) -> Bool {
   every pair in opposites { holds(case, pair.plain) != holds(case, pair.negated) }
 }
 
-fn is_possible(case: Case, opposites: [Pair]) -> Bool {
-  claim result == could_happen(case, opposites)
+fn possible_cases(opposites: [Pair]) -> List<Case> {
+  claim every case: Case { result.has(case) == could_happen(case, opposites) }
 
-  opposites.all(pair => holds(case, pair.plain) != holds(case, pair.negated))
+  List
+    .filled_by(case_count, case => u8(case))
+    .filter(case => opposites.all(pair => holds(case, pair.plain) != holds(case, pair.negated)))
 }
 
 // A case that can't happen is no example, so it doesn't tell two groupings apart either.
@@ -34,12 +36,13 @@ pub fn distinct_readings(groupings: [Grouping], opposites: [Pair]) -> List<Group
 
   claim all_differ(result, opposites)
 
+  cases = possible_cases(opposites)
   var readings = List<Grouping>(), tables = List<List<Bool>>()
   for candidate in groupings {
     invariant tables.size == readings.size
-    invariant every i in 0..readings.size { is_table_of(tables[i], readings[i], opposites) }
+    invariant every i in 0..readings.size { is_table_of(tables[i], readings[i], cases) }
 
-    outcomes = truth_table(candidate, opposites)
+    outcomes = truth_table(candidate, cases)
 
     if not tables.has(outcomes) {
       readings.push(candidate)
@@ -56,16 +59,15 @@ pub spec fn all_differ(readings: [Grouping], opposites: [Pair]) -> Bool {
   }
 }
 
-spec fn is_table_of(outcomes: [Bool], reading: Grouping, opposites: [Pair]) -> Bool {
-  outcomes.size == case_count and every case: Case {
-    outcomes[case] == (could_happen(case, opposites) and is_covered(reading, case))
-  }
+spec fn is_table_of(outcomes: [Bool], reading: Grouping, cases: [Case]) -> Bool {
+  outcomes.size == cases.size
+    and every row, case in cases { outcomes[row] == is_covered(reading, case) }
 }
 
-fn truth_table(reading: Grouping, opposites: [Pair]) -> List<Bool> {
-  claim is_table_of(result, reading, opposites)
+fn truth_table(reading: Grouping, cases: [Case]) -> List<Bool> {
+  claim is_table_of(result, reading, cases)
 
-  List.filled_by(case_count, case => is_possible(u8(case), opposites) and reading.covers(u8(case)))
+  cases.map(case => reading.covers(case))
 }
 
 // A case, with the indexes of a reading that covers it and one that excludes it.
@@ -92,10 +94,8 @@ pub fn separating_example(readings: [Grouping], a: Size, b: Size, opposites: [Pa
     }
   }
 
-  disputed = List
-    .filled_by(case_count, case => u8(case))
-    .filter(case => is_possible(case, opposites))
-    .filter(case => readings[a].covers(case) != readings[b].covers(case))
+  disputed =
+    possible_cases(opposites).filter(case => readings[a].covers(case) != readings[b].covers(case))
   simplest = try disputed.min_by(case => case.count_ones())
   (covered_by, excluded_by) = if readings[a].covers(simplest) { (a, b) } else { (b, a) }
   Example { case: simplest, covered_by, excluded_by }
