@@ -5,7 +5,7 @@ import ./grouping {
   max_conditions, spells, terms_of,
 }
 import ./readings {
-  Example, Pair, agree, all_differ, distinct_readings, separates, separating_example,
+  Example, Pair, agree, all_differ, could_happen, distinct_readings, separates, separating_example,
 }
 import ./sentence { Sentence }
 
@@ -23,6 +23,19 @@ pub type Analysis {
     term.condition <= term.position and @terms[term.condition].condition == term.condition
   }
 
+  // Two conditions are paired just if they're worded as opposites, and each by its first mention.
+  claim every a in @terms {
+    every b in @terms {
+      @opposites.has(Pair { plain: a.condition, negated: b.condition }) == is_opposite(
+        condition_key(@sentence.conditions[a.position]),
+        condition_key(@sentence.conditions[b.position]),
+      )
+    }
+  }
+  claim every pair in @opposites {
+    is_first_mention(@terms, pair.plain) and is_first_mention(@terms, pair.negated)
+  }
+
   // Each reading is a grouping of the sentence, and each grouping means the same as just one.
   claim every reading in @readings { spells(reading, @terms, @sentence.joints) }
   claim every candidate: Grouping {
@@ -32,6 +45,15 @@ pub type Analysis {
   }
   claim all_differ(@readings, @opposites)
   claim @readings.size >= 1
+
+spec fn is_first_mention(terms: [Term], position: Position) -> Bool {
+  position < terms.size and terms[position].condition == position
+}
+
+// Whether the second key is just the word "not", a space and then the first.
+spec fn is_opposite(plain: Str, negated: Str) -> Bool {
+  negated.bytes == "not ".bytes + plain.bytes
+}
 
 // Returns none if the sentence has too many conditions to check, or a series that nothing closes.
 pub fn analyze(written: Sentence) -> Analysis? {
@@ -102,6 +124,15 @@ fn identify(keys: [Text]) -> List<Term> {
 fn find_opposites(keys: [Text]) -> List<Pair> {
   require keys.size <= max_conditions
 
+  claim every pair: Pair {
+    result.has(pair)
+      == (pair.plain < keys.size
+        and pair.negated < keys.size
+        and keys.find(keys[pair.plain]) == pair.plain
+        and keys.find(keys[pair.negated]) == pair.negated
+        and is_opposite(keys[pair.plain], keys[pair.negated]))
+  }
+
   keys.filter_map(key => Pair {
     plain: try keys.find_where(other => key.strip_prefix("not ") == other),
     negated: try keys.find(key),
@@ -113,10 +144,23 @@ pub fn Analysis.example(self, a: Size, b: Size) -> Example {
   require a < @readings.size, b < @readings.size, a != b
 
   claim [(a, b), (b, a)].has((result.covered_by, result.excluded_by))
+    and could_happen(result.case, @opposites)
     and is_covered(@readings[result.covered_by], result.case)
     and not is_covered(@readings[result.excluded_by], result.case)
 
-  // No case that separates them has fewer of the sentence's conditions true.
+  // No condition and its opposite are both true, or both false.
+  claim every one in @terms {
+    every other in @terms {
+      if is_opposite(
+        condition_key(@sentence.conditions[one.position]),
+        condition_key(@sentence.conditions[other.position]),
+      ) {
+        holds(result.case, one.condition) != holds(result.case, other.condition)
+      }
+    }
+  }
+
+  // No case that could happen, and separates them, has fewer of the sentence's conditions true.
   claim every case: Case {
     if separates(case, @readings[a], @readings[b], @opposites) {
       true_count(@terms, result.case) <= true_count(@terms, case)
@@ -125,6 +169,7 @@ pub fn Analysis.example(self, a: Size, b: Size) -> Example {
     // The case still separates both readings without its unused bits, so the search had the choice.
     unused_bits_are_ignored(self, a, case)
     unused_bits_are_ignored(self, b, case)
+    prove could_happen(without_unused_bits(@terms, case), @opposites)
     prove without_unused_bits(@terms, result.case).count_ones() <= result.case.count_ones()
   }
 

@@ -2,7 +2,7 @@
 import ./analysis { Analysis }
 import ./grouping { is_covered }
 import ./list_text
-import ./readings { Example }
+import ./readings { Example, could_happen }
 
 pub type Choice {
   pub readonly found: Frozen<Analysis>,
@@ -47,6 +47,7 @@ pub fn Choice.example(self) -> Example? {
   claim (result is none) == (@found.readings.size <= 1)
   claim if result is some(example) {
     [(@reading, @rival), (@rival, @reading)].has((example.covered_by, example.excluded_by))
+      and could_happen(example.case, @found.opposites)
       and is_covered(@found.readings[example.covered_by], example.case)
       and not is_covered(@found.readings[example.excluded_by], example.case)
   }

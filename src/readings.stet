@@ -43,6 +43,7 @@ pub fn distinct_readings(groupings: [Grouping], opposites: [Pair]) -> List<Group
     invariant every i in 0..readings.size { is_table_of(tables[i], readings[i], cases) }
 
     outcomes = truth_table(candidate, cases)
+    prove if tables.find(outcomes) is some(same) { agree(candidate, readings[same], opposites) }
 
     if not tables.has(outcomes) {
       readings.push(candidate)
