@@ -61,6 +61,12 @@ fn main() {
   terminal.add("\r\r\x1b[B\r".bytes)
   wait_for(terminal, edit screen, "╭ list")
 
+  // The longest sentence, made of four pairs of opposites, has one of each pair true.
+  pairs = "([a] and [not b] and [c] and [not d]) or ([not a] and [not c]) if ([b] and [d])"
+  terminal.add("a{pairs}".bytes)
+  wait_for(terminal, edit screen, "False:      [not a], [not c], [b], [d]")
+  terminal.add("\ru".bytes)
+
   // A draft is checked as it's typed, even a long series in deeply nested parentheses.
   series = "(".repeat(9999) + "[a]" + ", [b])".repeat(9998) + " or [last])"
   terminal.add("a[a], [b] or ([c] if [d]) and [e]".bytes)
