@@ -1,7 +1,7 @@
 # Notes
 
 ## Open questions
-- Should readings that differ only in a case that can't happen count as one? The ticket doesn't say. They do, since no example could separate them without breaking rule 3 or 16. So `We cover [occupied] or [drained] unless [not occupied].` had 2 readings, and is now a green "1 reading".
+- Should a rewrite be able to end a lead-in's reach? Today it can. In `We do not cover:⏎1. [a] or [b]. See note 4.⏎2. [c].`, where ⏎ is a line break, rewriting item 1 leaves "See note 4." at the start of a paragraph, so item 2 turns green. That follows the ticket, which ends the reach at such a paragraph and keeps rewrites as they were.
 
 ## Rules that must always hold
 1. No way of grouping my clause, with its series and provisos, is missed, and none is made up.
@@ -20,6 +20,7 @@
 14. No reading splits what I put in parentheses.
 15. A reading typed just as the screen shows it has one reading, with the same meaning.
 16. No example has a condition and its opposite both true, or both false.
+17. A clause is never green while a lead-in with a warning word reaches it.
 
 ## Other rules
 - "A unless B" means A and not B.
@@ -32,6 +33,9 @@
 - A series is "outside parentheses" unless it's in a group, so `If water (such as [a], [b] or [c]) gets in, we pay.` is unchecked. Any letter or digit after the last condition counts as words, apart from labels after the sentence's end, as in `[c]. b.`, which a line break would give to the next clause.
 - If a sentence is unchecked for several reasons, the advice is about what can't be read, then too many conditions, then a series that nothing closes, and last an opening phrase.
 - "Covered" means that the bracketed conditions are met, even after "We don't cover". Such a clause gets a warning and counts as partly checked, going by the words that README.md lists.
+- A lead-in reaches a clause if it reaches the clause's first line, even if the conditions are further down. A clause that's unchecked or has no brackets gets no warning, from a lead-in or from its own words.
+- A lead-in's words are all those outside its own conditions, including the connecting words between them, and those of a list earlier in its clause. If its colon is inside a condition, that condition's words count too.
+- A draft has the warnings of the lead-ins above the place where it will go.
 - A warning of two words, such as "other than", is found unless the conditions or one of `, ; : . ? !` stand between them. So "other-than" warns, and "each other, than" doesn't.
 - A blank line ends a clause. After a condition, so does a `.`, `?` or `!` before a space, unless what follows is in lower case, a comma, a semicolon, "and", "or" or "unless". A line break alone never does.
 - The full stop of a label at the start of a line, after any indentation, ends no sentence. A label is a number such as 2 or 4.1, one letter, or a Roman numeral made of i, v and x, in either case.

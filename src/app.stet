@@ -3,6 +3,7 @@ import unicode
 import ./choice { Choice }
 import ./clause { Clause }
 import ./document { Document }
+import ./lead_ins { LeadIns }
 import ./line_endings
 
 pub type Mode = browsing | choosing(Choice) | writing(Draft) | deleting
@@ -12,6 +13,7 @@ pub type Mode = browsing | choosing(Choice) | writing(Draft) | deleting
 pub type Draft {
   pub text: Text,
   pub readonly is_new: Bool,
+  above: LeadIns,
   checked: Frozen<Document>,
   written: Text,
   line_break: Text,
@@ -22,7 +24,7 @@ pub type Draft {
 pub fn Draft.check(edit self) {
   if @text == @checked.text { return }
 
-  @checked = Frozen.of(Document(@text, @checked.clauses))
+  @checked = Frozen.of(Document(@text, @checked.clauses, @above))
   @written = line_endings.restore(@text, @written, @line_break)
 }
 
@@ -75,6 +77,7 @@ pub fn App.start_adding(edit self) {
   @mode = :writing(Draft {
     text: "",
     is_new: true,
+    above: @document.lead_ins_above(@document.clauses.size),
     checked: Frozen.of(Document("")),
     written: "",
     line_break: @document.line_break(),
@@ -84,10 +87,12 @@ pub fn App.start_adding(edit self) {
 pub fn App.start_editing(edit self) {
   original = @selected_clause() else return
   text = @document.shown(@selected)
+  above = @document.lead_ins_above(@selected)
   @mode = :writing(Draft {
     text,
     is_new: false,
-    checked: Frozen.of(Document(text, [original])),
+    above,
+    checked: Frozen.of(Document(text, [original], above)),
     written: @document.written(@selected),
     line_break: @document.line_break(),
   })

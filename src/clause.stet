@@ -16,11 +16,13 @@ pub type Obstacle =
   | damaged_list
 
 // `loose_words` are words outside the conditions that could change what the clause covers, and that
-// its readings take no account of.
+// its readings take no account of. `own_words` are those of them that are in its own text, and the
+// rest are from lead-ins above it.
 pub type Clause {
   pub readonly text: Text,
   pub readonly finding: Finding,
   pub readonly loose_words: List<Text> = [],
+  own_words: List<Text> = [],
 }
   // Its readings take account of every condition in its text, and there are at most 8.
   claim if @finding is :checked(found) { found.terms.size == @text.bytes.count_of('[') <= 8 }
@@ -66,7 +68,8 @@ pub fn Clause.new(text: Str) -> Clause {
 
   if list_text.has_list(text) {
     (above, below) = list_text.words_around_list(text) else return unchecked(text, :damaged_list)
-    return Clause { text, finding: :list, loose_words: loose_words_around(above, below) }
+    own_words = loose_words_around(above, below)
+    return Clause { text, finding: :list, loose_words: own_words, own_words }
   }
 
   parsed = sentence.parse(text) catch mistake { return unchecked(text, :mistake(mistake)) }
@@ -77,8 +80,27 @@ pub fn Clause.new(text: Str) -> Clause {
   found = analyze(written) else return unchecked(text, :unclosed_series)
   if may_have_opening_phrase(written) { return unchecked(text, :opening_phrase) }
 
-  loose_words = loose_words_around(written.opening, written.ending)
-  Clause { text, finding: :checked(found), loose_words }
+  own_words = loose_words_around(written.opening, written.ending)
+  Clause { text, finding: :checked(found), loose_words: own_words, own_words }
+}
+
+// The clause with the warning words of just these lead-ins, whichever it had before.
+pub fn under_lead_ins(take known: Frozen<Clause>, words: [Text]) -> Frozen<Clause> {
+  claim result.text == known.text
+  claim result.is_warned_of(words)
+
+  if known.finding is :no_conditions | :unchecked(_) { return known }
+
+  var all_words = Set.of(words)
+  all_words.extend(known.own_words)
+  loose_words = all_words.keys()
+  if loose_words == known.loose_words { return known }
+  Frozen.of(Clause { ..known.value, loose_words })
+}
+
+// Whether it has a warning about each of these words, or is a kind of clause that's never green.
+pub spec fn Clause.is_warned_of(self, words: [Text]) -> Bool {
+  @finding is :no_conditions | :unchecked(_) or every word in words { @loose_words.has(word) }
 }
 
 fn unchecked(text: Str, take obstacle: Obstacle) -> Clause {
@@ -105,9 +127,17 @@ fn has_own_words(ending: Str) -> Bool {
 }
 
 fn loose_words_around(before: Str, after: Str) -> List<Text> {
-  found = phrases_in(before).filter(phrase => is_logical(phrase))
+  found = warning_words_in(before)
     + phrases_in(after).filter(phrase => is_logical(phrase) or proviso_words.has(phrase))
   Set.of(found).keys()
+}
+
+// The words that would warn if this text stood before a clause's conditions. Those in any
+// conditions of its own don't count.
+pub fn warning_words_in(text: Str) -> List<Text> {
+  (opening, bracketed) = text.cut('[')
+  gaps = (bracketed else "").split('[').map(piece => piece.cut(']').1 else piece)
+  ([opening] + gaps).flat_map(outside => phrases_in(outside)).filter(phrase => is_logical(phrase))
 }
 
 fn is_logical(phrase: Str) -> Bool {

@@ -1,7 +1,8 @@
 // The text of a file, and the clauses in it. An edit replaces one stretch of the text, so the rest
 // stays as it was written.
 import unicode
-import ./clause { Clause }
+import ./clause { Clause, under_lead_ins }
+import ./lead_ins { LeadIns }
 import ./line_endings
 import ./list_text
 import ./splitting { Span, are_in_order, byte_order_mark, clause_spans }
@@ -18,18 +19,53 @@ pub type Document {
     @clauses[index].text.bytes == @text.bytes[span.start..span.end].replace("\r\n", "\n")
   }
 
-// Clauses that are also in `known` aren't analyzed again.
-pub fn Document.new(text: Str, known: [Frozen<Clause>] = []) -> Document {
+// Clauses that are also in `known` aren't analyzed again. A draft is read on from the lead-ins that
+// are `above` its place in the file.
+pub fn Document.new(
+  text: Str,
+  known: [Frozen<Clause>] = [],
+  above: LeadIns = LeadIns(),
+) -> Document {
   claim result.text == text
+
+  // No clause misses a warning word of its lead-ins, even if it was analyzed somewhere else.
+  claim every index, words in follow_lead_ins(above, text, result.spans).0 {
+    result.clauses[index].is_warned_of(words)
+  }
 
   by_text = Map.of(known, clause => (clause.text[..], clause))
   spans = clause_spans(text)
-  clauses = spans.map(span => {
-    wording = text[span.start..span.end].replace("\r\n", "\n")
-    by_text.get(wording) else Frozen.of(Clause(wording))
+  (warnings, _) = follow_lead_ins(above, text, spans)
+  clauses = List.filled_by(spans.size, index => {
+    wording = text[spans[index].start..spans[index].end].replace("\r\n", "\n")
+    under_lead_ins(by_text.get(wording) else Frozen.of(Clause(wording)), warnings[index])
   })
 
   Document { text, clauses, spans }
+}
+
+// Returns the warning words that reach each of these clauses, and the lead-ins after the last.
+fn follow_lead_ins(above: LeadIns, text: Str, spans: [Span]) -> (List<List<Text>>, LeadIns) {
+  claim result.0.size == spans.size
+
+  var reader = above, warnings = List<List<Text>>(), end: Size = 0
+  for span in spans {
+    gap = text[end..span.start]
+    reader.skip(gap)
+    warnings.push(reader.read(text[span.start - margin_in(gap).size..span.end]))
+    end = span.end
+  }
+
+  (warnings, reader)
+}
+
+// The lead-ins above the clause at `index`, or for the index past the end, above a new paragraph.
+pub fn Document.lead_ins_above(self, index: Size) -> LeadIns {
+  require index <= @clauses.size
+
+  var reader = follow_lead_ins(LeadIns(), @text, @spans[..index]).1
+  reader.skip(if index == @spans.size { "\n\n" } else { @gap(index) })
+  reader
 }
 
 // Adds the wording as a last paragraph.
@@ -122,8 +158,10 @@ pub fn Document.margin(self, index: Size) -> Str {
   // So replacing it can't take a line break from above the clause.
   claim not result.has('\n')
 
-  @gap(index).cut_last('\n').1 else ""
+  margin_in(@gap(index))
 }
+
+fn margin_in(gap: Str) -> Str { gap.cut_last('\n').1 else "" }
 
 // Removes a clause with the space on one side of it, in a way that joins no paragraphs. One that
 // has its lines to itself takes those whole lines, and the blank lines on that side.

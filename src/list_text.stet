@@ -58,7 +58,7 @@ fn gives_way(lead: Str, below: Trailer?) -> Bool {
 
 fn last_line(text: Str) -> Str { text.cut_last('\n').1 else text }
 
-fn indentation(line: Str) -> Int {
+pub fn indentation(line: Str) -> Int {
   (space, _) = unicode.split_prefix_where(line, char => char.is_space())
   unicode.display_width(space.replace("\t", " ".repeat(widest_tab)))
 }
@@ -144,7 +144,7 @@ fn is_well_nested(lines: [Str]) -> Bool {
   not expects_first_item
 }
 
-fn is_heading(line: Str) -> Bool {
+pub fn is_heading(line: Str) -> Bool {
   content = line.trim().strip_prefix("- ") else return false
   Heading.all.any(
     heading => content == heading_text(heading, false) or content == heading_text(heading, true)
