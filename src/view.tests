@@ -496,7 +496,23 @@ test "an unchecked clause or a lone condition can't be rewritten" {
 expect verdicts("We cover [flood] or [storm]\nPROVIDED THAT [the home is occupied].")
   == ["2 readings"]
 
-test "a full stop before a proviso still ends the clause" {
+test "a proviso or an exception in the next sentence makes one unchecked clause" {
+  rest = each(" Provided that [occupied].", "\nONLY\nIF [occupied].", " Except [empty].")
+  expect verdicts("We cover [flood] or [storm].{rest}") == ["unchecked"]
+}
+
+test "a proviso in the next sentence that has no brackets is warned about" {
+  text = "We cover [flood] or [storm]. Provided that the home is occupied."
+  expect verdicts(text) == ["1 reading?"] and screen_after(text).contains("unchecked: “provided”")
+}
+
+expect verdicts("We cover [flood]. If [occupied], we pay. Exceptional [storm] is covered.")
+  == ["1 reading", "1 reading", "1 reading"]
+
+expect verdicts("We cover [flood] or [storm].\n\nProvided that [occupied].")
+  == ["1 reading", "1 reading"]
+
+test "a full stop before a plain if still ends the clause" {
   expect verdicts("We cover [flood] or [storm]. If [let] or [empty], we pay half.")
     == ["1 reading", "1 reading"]
 }
