@@ -1,3 +1,6 @@
+import ./samples
+import ./sentence
+
 fn split(text: Str) -> List<Str> { clause_spans(text).map(span => text[span.start..span.end]) }
 
 expect split(" \n\n") == []
@@ -29,6 +32,47 @@ test "any other full stop ends a sentence, even an abbreviation's" {
     + each(" s.", " 4.", "\nsection 4.", "\nlaw.", "\nXL.", "\n4a.", "\n4..", "\n.", "\n4?")
   expect split("{first} 4 applies to [b].") == [first, "4 applies to [b]."]
 }
+
+// Whether the sentence reader takes these words to join two conditions.
+fn joins(words: Str) -> Bool {
+  _ = sentence.parse("[a] {words} [b]") catch _ { return false }
+  true
+}
+
+// The next sentence carries on just if its first words could join two conditions.
+fn check_next_sentence(words: [Str], space: Str, is_upper: Bool) {
+  carries_on = List
+    .filled_by(words.size, last => words[..last + 1].join(" "))
+    .any(phrase => joins(phrase) and phrase is not "if" | "when" | "where" | "while")
+
+  plain = words.join(space)
+  opening = if is_upper { plain.upper_ascii() } else { plain[..1].upper_ascii() + plain[1..] }
+  for rest in [" [c].", "[c].", ", we pay.", ""] {
+    for gap in [". ", "?\n", "! \r\n\t", ".\nb. "] {
+      expect split("We pay [a]{gap}{opening}{rest}").size == if carries_on { 1 } else { 2 }
+    }
+
+    expect split("We pay [a].\n\n{opening}{rest}").size == 2
+  }
+}
+
+const spaces = [" ", "\n", " \r\n\t", "\u{a0}"]
+
+test "each connecting word but a plain if, when, where or while continues a sentence" {
+  phrase = each(samples.provisos[..] + samples.exceptions[..] + ["and", "or", "unless"])
+  check_next_sentence(phrase.words().list(), each(spaces), each(false, true))
+}
+
+test "nothing else does, even if it has the same words or letters" (picks: [u8; 3], space: u8) {
+  phrases = samples.provisos[..] + samples.exceptions[..] + ["exceptional orange iffy nothing ask"]
+  words = phrases.flat_map(phrase => phrase.words().list())
+  for first in words {
+    drawn = [first] + picks.map(pick => words[pick % words.size])
+    check_next_sentence(drawn, spaces[space % spaces.size], false)
+  }
+}
+
+expect split("[a]. Only\n\nif [b].") == ["[a].", "Only", "if [b]."]
 
 type PieceIndex = Int where 0 <= it < 12
 
