@@ -37,7 +37,7 @@
 - A lead-in's words are all those outside its own conditions, including the connecting words between them, and those of a list earlier in its clause. If its colon is inside a condition, that condition's words count too.
 - A draft has the warnings of the lead-ins above the place where it will go.
 - A warning of two words, such as "other than", is found unless the conditions or one of `, ; : . ? !` stand between them. So "other-than" warns, and "each other, than" doesn't.
-- A blank line ends a clause. After a condition, so does a `.`, `?` or `!` before a space, unless what follows is in lower case, a comma, a semicolon, "and", "or" or "unless". A line break alone never does.
+- A blank line ends a clause. After a condition, so does a `.`, `?` or `!` before a space, unless what follows is in lower case, a comma, a semicolon, or any connecting word but a plain "if", "when", "where" or "while". A line break alone never does.
 - The full stop of a label at the start of a line, after any indentation, ends no sentence. A label is a number such as 2 or 4.1, one letter, or a Roman numeral made of i, v and x, in either case.
 - After a sentence's end, a line with a lower-case label such as `b.` starts a new clause if the words after the label would.
 - Text with no brackets is kept and listed, but isn't checked. A sentence with one condition isn't rewritten.

@@ -40,6 +40,30 @@ const exceptions: List<Text> = [
   "other than",
 ]
 
+// After a full stop, these often open a new sentence.
+const openers: List<Text> = ["if", "when", "where", "while"]
+
+const continuations: List<Text> = Connective.all.map(connective => copy connective.word)
+  + provisos.filter(phrase => not openers.has(phrase))
+  + exceptions
+
+// Whether the text starts with a connecting word that ties it to the sentence before.
+pub fn continues_sentence(text: Str) -> Bool {
+  continuations.any(phrase => starts_with_words(text, phrase))
+}
+
+// They have to be whole words, but may be in any capitals and have any space between them.
+fn starts_with_words(text: Str, phrase: Str) -> Bool {
+  var rest = text
+  for expected in phrase.words() {
+    (word, after) = unicode.split_prefix_where(rest, unicode.is_letter)
+    if not word.equals_no_case_ascii(expected) { return false }
+    rest = unicode.split_prefix_where(after, char => char.is_space()).1
+  }
+
+  true
+}
+
 // Returns none for text that has no brackets.
 pub fn parse(text: Str) -> Sentence? {
   // No condition is skipped.

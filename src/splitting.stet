@@ -1,8 +1,8 @@
 // Finds where each clause of a text begins and ends.
 import unicode
-import ./grouping { Connective }
 import ./list_text
 import ./markers { is_label }
+import ./sentence { continues_sentence }
 
 pub data Span { start: Size, end: Size }
 
@@ -83,9 +83,7 @@ fn first_sentence_break(text: Str) -> Span? {
 
 fn begins_sentence(text: Str) -> Bool {
   (first, _) = text.bytes.decode_char(0) else return false
-  (word, _) = unicode.split_prefix_where(text, unicode.is_letter)
-  is_connective = Connective.all.any(connective => word.equals_no_case_ascii(connective.word))
-  not (unicode.is_lower(first) or first is ',' | ';' or is_connective)
+  not (unicode.is_lower(first) or first is ',' | ';' or continues_sentence(text))
 }
 
 // A label such as "b." is in lower case even at the start of a sentence, so what follows it

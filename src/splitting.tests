@@ -1,5 +1,4 @@
 import ./samples
-import ./sentence
 
 fn split(text: Str) -> List<Str> { clause_spans(text).map(span => text[span.start..span.end]) }
 
