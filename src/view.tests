@@ -579,6 +579,18 @@ test "e edits a clause, and Esc discards the edit" {
   expect after("[a] or [b]\n", ["e and [c]", escape]).0.document.text == "[a] or [b]\n"
 }
 
+test "Enter finishes a new clause from any panel, and the help line says so" {
+  clause = "We cover [flood] or [storm] and [occupied]."
+  tabs = "\t".repeat(each(0..=2))
+  expect after("", ["a{clause}", tabs, "\r"]).0.document.text == "{clause}\n"
+  expect screen_after("", ["a{clause}", tabs]).contains("enter finish escape discard")
+}
+
+test "Enter finishes an edit after Tab" {
+  expect after("We cover [flood].", ["e\x7f or [storm].", "\t", "\r"]).0.document.text
+    == "We cover [flood] or [storm]."
+}
+
 test "a list can be edited, and keeps its lines" {
   list = "- all of these:\n    - [a]"
   (app, screen) = after(list, ["e\n    - not [b]\r"])
