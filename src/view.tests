@@ -756,3 +756,29 @@ test "whatever is done, on any size of screen, undo restores the text" (steps: S
   while app.can_undo() { app.undo() }
   expect app.document.text == original
 }
+
+test "whenever the screen says that Enter finishes a draft, it does" (steps: Steps) {
+  var app = App(Frozen.of(Document(flood))), session = ui.Session.new((80, 24))
+  session.send_keys(each("a{flood}", "e"))
+  for step in steps {
+    _ = render(edit session, edit app)
+    moves = session.active_events().filter(event => event is not :key(:enter | :escape, :plain))
+    match step {
+      :press(number) if number % 2 == 0 => session.send_keys("\t")
+      :press(number) => session.send_event(moves[number / 2 % moves.size])
+      :paste(text) => session.send_event(:paste(text))
+      :paste_clause => session.send_event(:paste(flood))
+      :resize(columns, rows) => session.resize((columns, rows))
+    }
+  }
+
+  screen = render(edit session, edit app).text()
+  var finished = copy app
+  finished.finish_writing()
+
+  session.send_keys("\r")
+  _ = render(edit session, edit app)
+  if screen.contains("Enter to finish") or screen.contains("enter finish") {
+    expect app.mode is :browsing and app.document.text == finished.document.text
+  }
+}
