@@ -21,6 +21,7 @@
 15. A reading typed just as the screen shows it has one reading, with the same meaning.
 16. No example has a condition and its opposite both true, or both false.
 17. A clause is never green while a lead-in with a warning word reaches it.
+18. Whenever the screen says "Enter to finish", Enter finishes my draft.
 
 ## Other rules
 - "A unless B" means A and not B.

@@ -102,14 +102,13 @@ fn preview_width(preview: Str, columns: Size) -> Size {
 
 fn writer(edit app: App, rows: Size) {
   :writing(draft) = edit app.mode else return
-  var is_finished = false
   title = if draft.is_new { "New clause" } else { "Edit clause" }
   ui.panel(
     "{title} (Enter to finish, Ctrl-J for a new line)",
     height: :fit,
     padding: (1, 0),
     () => {
-      is_finished = ui.text_input("wording", edit draft.text, max_rows: max(rows / 3, 2))
+      _ = ui.text_input("wording", edit draft.text, max_rows: max(rows / 3, 2))
     },
   )
 
@@ -120,7 +119,8 @@ fn writer(edit app: App, rows: Size) {
     instructions_panel("How to write it")
   }
 
-  if is_finished { app.finish_writing() }
+  // In an overlay, this gets Enter before the input does, so the help line always lists it.
+  ui.overlay(:bottom_right, () => if ui.is_pressed(:enter, help: "finish") { app.finish_writing() })
   if ui.is_pressed(:escape, help: "discard") { app.mode = :browsing }
 }
 
