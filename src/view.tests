@@ -483,6 +483,37 @@ test "the deepest list has room for its words" {
   expect screen_after(text, ["\r", "\t", down.repeat(9)]).contains("- [subsidence]")
 }
 
+const frozen_pipes = "We pay if [the home has been empty for more than 60 days] "
+  + "or [the heating was turned off in winter] and [the pipes were not drained] "
+  + "unless [a neighbour checked the home each week] or [the water was turned off at the mains] "
+  + "and [we agreed in writing] or [you were in hospital] unless [the home is let]."
+
+// The words in "Which do you mean?", once Enter and then these keys are pressed.
+fn readings_panel_after(text: Str, keys: Str) -> Text {
+  var app = App(Frozen.of(Document(text))), session = ui.Session.new((80, 24))
+  session.send_keys("\r{keys}")
+  rows = render(edit session, edit app)
+    .text()
+    .lines()
+    .filter(row => row.contains("││"))
+    .map(row => row.cut_text("││").0.replace("│", " ").replace("┃", " "))
+  rows.join(" ").words().list().join(" ")
+}
+
+test "a long reading is marked as cut, and Space shows the rest while it stays selected" {
+  expect readings_panel_after(frozen_pipes, "").ends_with("… cut, part 1 of 2")
+  expect screen_after(frozen_pipes, ["\r"]).contains("space more")
+
+  expect readings_panel_after(frozen_pipes, " ").contains("[the home is let]))))))")
+  expect screen_after(frozen_pipes, ["\r", " "]).contains("Reading 1 of 169")
+  expect after(frozen_pipes, ["\r", " ", "\r"]).0.document.text
+    == after(frozen_pipes, ["\r", "\r"]).0.document.text
+}
+
+test "Down shows the next long reading from its start" {
+  expect readings_panel_after(frozen_pipes, each("", " ") + down).starts_with("2. [the home has")
+}
+
 test "Esc leaves the clause as it was" {
   (app, _) = after(flood, ["\r", down, escape])
   expect app.document.text == flood and app.mode is :browsing
