@@ -1,0 +1,93 @@
+// What can be read while choosing, for drawn wording on screens of 80 by 24 or more.
+import unicode
+import extra/term_ui as ui
+import extra/tui
+import ./editor { Editor }
+import ./samples { WordIndex }
+
+type Extra = Int where 0 <= it <= 40
+data Screen { extra_columns: Extra, extra_rows: Extra }
+
+// Each test also tries the smallest.
+fn Screen.size(self) -> (Int, Int) { each((80, 24), (80 + @extra_columns, 24 + @extra_rows)) }
+
+// A connecting word, and the words of the condition that follows it.
+data Link { word: WordIndex, wording: List<u8> }
+data Sentence { first: List<u8>, links: Links }
+type Links = List<Link> where 1 <= it.size <= 7
+
+fn Sentence.written(self, vocabulary: [Str]) -> Text {
+  conditions = ([@first] + @links.map(link => link.wording)).map(picks => {
+    picks.map(pick => " " + vocabulary[pick % vocabulary.size]).join("")
+  })
+
+  var text = "[c{conditions[0]}]"
+  for at, link in @links {
+    text.add(" {samples.words[link.word]} [c{at}{conditions[at + 1]}]")
+  }
+
+  text
+}
+
+// Opens the choosing screen.
+fn choosing(text: Str, size: (Int, Int)) -> Editor {
+  var user = Editor(text)
+  user.session.resize(size)
+  _ = user.press("\r")
+  user
+}
+
+// What's visible of a text, however it's wrapped. A control character is drawn as "?".
+fn ink(text: Str) -> Text {
+  unicode.words(text).join("").replace("\u{1}", "").replace("?", "").replace("┃", "")
+}
+
+const odd_words = [
+  "a",
+  "the home",
+  "subsidence",
+  "well-established",
+  "洪水と嵐",
+  "e\u{301}",
+  "\t",
+  "\u{1}\u{1}\u{1}",
+  "\u{2028}",
+  "no\u{a0}claim",
+  "        ",
+  "abcdefghijklmnopqrstuvwxyzabcdefghijklmnopqrstuvwxyz",
+]
+
+// Any number of different words may warn.
+fn warning_words(count: Size) -> Text {
+  List.filled_by(count, at => "exclu{"d".repeat(at % 10)}{"e".repeat(at / 10)} ").join("")
+}
+
+test "the selected reading is whole or marked as cut, and the help line's key shows all of it" (
+  drawn: Sentence,
+  warnings: u8,
+  screen: Screen,
+  moves: [u8; 3],
+) {
+  var user = choosing(warning_words(warnings) + drawn.written(odd_words), screen.size())
+  for move in moves {
+    var frame = user.press(["\x1b[B", "\x1b[A", "\x1b[F", "\x1b[6~", "\t"][move % 5])
+    :choosing(current) = copy user.app.mode else panic("it isn't choosing")
+    number = "{current.reading + 1}."
+    whole = ink(current.found.parenthesized(current.found.readings[current.reading]))
+
+    // Each part is highlighted, after the reading's number. The last leads back to the first.
+    first = ui.highlighted_text(frame)
+    var seen = ink(first).trim_prefix(number) + ""
+    for _ in 0..whole.size * 2 {
+      if not frame.text().contains("space more") { break }
+
+      expect frame.text().contains("… cut, part ")
+      frame = user.press(" ")
+      if frame.text().contains("part 1 of") { break }
+      seen.add(ink(ui.highlighted_text(frame)).strip_prefix(number) else panic("it has moved"))
+    }
+
+    expect seen == whole and ui.highlighted_text(frame) == first
+    expect frame.text().contains("Reading {current.reading + 1} of")
+  }
+}
