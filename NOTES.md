@@ -22,6 +22,7 @@
 16. No example has a condition and its opposite both true, or both false.
 17. A clause is never green while a lead-in with a warning word reaches it.
 18. Whenever the screen says "Enter to finish", Enter finishes my draft.
+19. While I choose, I can read all of the selected reading and its list.
 
 ## Other rules
 - "A unless B" means A and not B.
@@ -43,6 +44,7 @@
 - After a sentence's end, a line with a lower-case label such as `b.` starts a new clause if the words after the label would.
 - Text with no brackets is kept and listed, but isn't checked. A sentence with one condition isn't rewritten.
 - Of the cases that could happen, an example has as few true conditions as it can. A true [not occupied] counts like any other.
+- While I choose, a warning takes at most a quarter of the screen's rows, and ends in an ellipsis if it needs more. Space works from any panel, and a newly selected reading starts at its first part.
 - A list gets a paragraph of its own, even if another clause shared its line. The words before the first condition go above it, and those after the last go below it, with their own line breaks and indentation. Those above get a colon, unless they end in `:`, `.`, `?` or `!`, or their last line has only bullets and labels. A line such as `- none of these` is left with no colon, even one that it had, so that it isn't taken for the list's heading. A lone full stop, and commas or semicolons next to the list, are dropped.
 - A rewrite first drops each group's parentheses and the space just inside them, including line breaks. The rules for a list's layout apply to what's left.
 - A list starts as far right as the line that held its first condition, even if that's an unindented second line of an item, and four columns further if that line starts with a bullet or a label. A sentence that began in mid-line moves to the left edge, and is measured from there.

@@ -8,6 +8,7 @@ pub type Choice {
   pub readonly found: Frozen<Analysis>,
   pub readonly reading: Size,
   pub readonly rival: Size,
+  pub part: Size = 0,  // which part of the reading is shown, if there isn't room for all of it
   margin: Text,
 }
   // A reading is compared with another one, if there's any other.
@@ -27,6 +28,7 @@ pub fn Choice.select(edit self, reading: Size) {
   claim @reading == reading and @found == old @found
 
   if reading == @rival { @rival = @reading }
+  if reading != @reading { @part = 0 }
   @reading = reading
 }
 

@@ -1,7 +1,6 @@
 // What can be read while choosing, for drawn wording on screens of 80 by 24 or more.
 import unicode
 import extra/term_ui as ui
-import extra/tui
 import ./editor { Editor }
 import ./samples { WordIndex }
 
@@ -12,8 +11,9 @@ data Screen { extra_columns: Extra, extra_rows: Extra }
 fn Screen.size(self) -> (Int, Int) { each((80, 24), (80 + @extra_columns, 24 + @extra_rows)) }
 
 // A connecting word, and the words of the condition that follows it.
-data Link { word: WordIndex, wording: List<u8> }
-data Sentence { first: List<u8>, links: Links }
+data Link { word: WordIndex, wording: Picks }
+data Sentence { first: Picks, links: Links }
+type Picks = List<u8> where it.size <= 12
 type Links = List<Link> where 1 <= it.size <= 7
 
 fn Sentence.written(self, vocabulary: [Str]) -> Text {
@@ -62,13 +62,8 @@ fn warning_words(count: Size) -> Text {
   List.filled_by(count, at => "exclu{"d".repeat(at % 10)}{"e".repeat(at / 10)} ").join("")
 }
 
-test "the selected reading is whole or marked as cut, and the help line's key shows all of it" (
-  drawn: Sentence,
-  warnings: u8,
-  screen: Screen,
-  moves: [u8; 3],
-) {
-  var user = choosing(warning_words(warnings) + drawn.written(odd_words), screen.size())
+fn check_reading(text: Str, size: (Int, Int), moves: [u8]) {
+  var user = choosing(text, size)
   for move in moves {
     var frame = user.press(["\x1b[B", "\x1b[A", "\x1b[F", "\x1b[6~", "\t"][move % 5])
     :choosing(current) = copy user.app.mode else panic("it isn't choosing")
@@ -77,7 +72,7 @@ test "the selected reading is whole or marked as cut, and the help line's key sh
 
     // Each part is highlighted, after the reading's number. The last leads back to the first.
     first = ui.highlighted_text(frame)
-    var seen = ink(first).trim_prefix(number) + ""
+    var seen = copy ink(first).trim_prefix(number)
     for _ in 0..whole.size * 2 {
       if not frame.text().contains("space more") { break }
 
@@ -90,4 +85,22 @@ test "the selected reading is whole or marked as cut, and the help line's key sh
     expect seen == whole and ui.highlighted_text(frame) == first
     expect frame.text().contains("Reading {current.reading + 1} of")
   }
+}
+
+test "the selected reading is whole or marked as cut, and the help line's key shows all of it" (
+  drawn: Sentence,
+  warnings: u8,
+  screen: Screen,
+  moves: [u8; 3],
+) {
+  check_reading(warning_words(warnings) + drawn.written(odd_words), screen.size(), moves)
+}
+
+test "so it is if its words take more rows in a wider panel" {
+  line = " \u{2028} {"x".repeat(52)} a"
+  check_reading("[a] and [b{line.repeat(each(5..=8))}]", (each(115..=123), 24), [0])
+}
+
+test "so it is under a warning that could fill the screen" {
+  check_reading(warning_words(200) + "[a] or [b] and [c]", (80, 24), [0])
 }

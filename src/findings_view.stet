@@ -105,11 +105,26 @@ pub fn indented_text(text: Str) {
 }
 
 pub fn numbered_reading(found: Analysis, index: Size) {
-  digits = "{found.readings.size}".size
-  ui.row(width: :fill, gap: 1, () => {
-    ui.label("{index + 1}.", align: :right, width: :fixed(digits + 1))
+  numbered(found, index, () => {
     ui.styled_text(highlighted(found.parenthesized(found.readings[index])), width: :fill)
   })
+}
+
+pub fn numbered(found: Analysis, index: Size, content: fn()) {
+  ui.row(width: :fill, gap: 1, () => {
+    ui.label("{index + 1}.", align: :right, width: :fixed(number_width(found)))
+    content()
+  })
+}
+
+fn number_width(found: Analysis) -> Size { "{found.readings.size}.".size }
+
+// A reading's words in rows, for when it and its number have this many columns.
+pub fn reading_rows(found: Analysis, index: Size, columns: Int) -> List<List<Run>> {
+  words = highlighted(found.parenthesized(found.readings[index]))
+  var rows = tui.wrap(words, max(columns - number_width(found) - 1, 1))
+  for edit row in rows { tui.trim_row_end(edit row) }
+  rows
 }
 
 // Makes the connecting words and parentheses stand out from the conditions.

@@ -12,6 +12,8 @@ const instructions = """
   We cover [flood] or [storm] and [the home is occupied].
   """
 
+const scroll_bar_width = 1
+
 pub fn show(edit app: App) {
   ui.with_size((columns, rows) => match app.mode {
     :browsing => ui.component("browser", () => browser(edit app, rows))
@@ -65,7 +67,11 @@ fn clause_row(listed: Clause) {
 }
 
 fn chooser(edit app: App, columns: Size, rows: Size) {
-  if app.selected_clause() is some(selected) { findings_view.caution(selected) }
+  // However many words warn, they leave room for the readings. The clause's own panel has them all.
+  ui.column(height: :at_most(max(rows / 4, 2)), () => {
+    if app.selected_clause() is some(selected) { findings_view.caution(selected) }
+  })
+
   if edit app.mode is :choosing(current) { comparison(edit current, columns, rows) }
   if ui.is_pressed(:enter, help: "rewrite as this list") { app.rewrite() }
   if ui.is_pressed(:escape, help: "back") { app.mode = :browsing }
@@ -73,11 +79,10 @@ fn chooser(edit app: App, columns: Size, rows: Size) {
 
 fn comparison(edit current: Choice, columns: Size, rows: Size) {
   found = current.found
+  var part_count: Size = 1
   ui.row(height: :fill, () => {
     ui.panel("Which do you mean? ↑↓", width: :fill, padding: (1, 0), () => {
-      current.select(ui.list("readings", found.readings.size, current.reading, index => {
-        findings_view.numbered_reading(found, index)
-      }))
+      ui.with_size((width, height) => { part_count = reading_list(edit current, width, height) })
     })
 
     title = "Reading {current.reading + 1} of {found.readings.size}, as a list"
@@ -88,10 +93,42 @@ fn comparison(edit current: Choice, columns: Size, rows: Size) {
   })
 
   if current.example() is some(example) { findings_view.example_panel(found, example, rows) }
+  if part_count > 1 and ui.is_pressed(:char(' '), help: "more") {
+    current.part = (current.part + 1) % part_count
+  }
+
   if found.readings.size > 2 {
     if ui.is_pressed(:left) { current.move_rival(:previous) }
     if ui.is_pressed(:right, help: "compare with another") { current.move_rival(:next) }
   }
+}
+
+// A list can't scroll within its selected item, so a reading that's too tall for the panel is shown
+// a part at a time. Returns how many parts the selected one has.
+fn reading_list(edit current: Choice, columns: Size, rows: Size) -> Size {
+  (found, selected) = (current.found, current.reading)
+  wrapped = findings_view.reading_rows(found, selected, columns - scroll_bar_width)
+  has_notice = wrapped.size > rows and rows > 1
+  part_height = max(min(wrapped.size, if has_notice { rows - 1 } else { rows }), 1)
+  parts = wrapped.chunks(part_height).list()
+  part = current.part % parts.size
+
+  current.select(ui.list("readings", found.readings.size, selected, index => {
+    if index != selected { return findings_view.numbered_reading(found, index) }
+
+    // These are the very rows that were counted. Wrapping them again could make more.
+    findings_view.numbered(found, index, () => {
+      ui.column(width: :fill, height: :fixed(part_height), () => {
+        for row in parts[part] { ui.styled_text(row, wraps: false) }
+      })
+    })
+  }))
+
+  if has_notice {
+    ui.label("… cut, part {part + 1} of {parts.size}", style: findings_view.doubtful)
+  }
+
+  parts.size
 }
 
 // A deeply indented list gets more than half of the screen, to leave room for its words.
