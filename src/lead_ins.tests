@@ -53,7 +53,7 @@ fn is_empty_line(line: Str) -> Bool { unicode.words(line).is_empty() }
 // Whether the first of these lines ends a lead-in that reaches the last.
 fn reaches(lines: [Str]) -> Bool {
   last_word = unicode.words(lines[0]).last() else return false
-  if not last_word.ends_with(":") or lines[0].contains("- none of these:") { return false }
+  if not last_word.ends_with(":") or lines[0].trim() == "- none of these:" { return false }
 
   next = lines[1..].first_where(line => not is_empty_line(line)) else return false
   first_column = marker_column(next) else return false
@@ -139,4 +139,8 @@ test "a draft has the warnings that it has once it's finished" (lines: Lines, la
   drafted = draft_warnings(user)
   _ = user.press("\r")
   expect drafted == user.app.selected_clause()?.loose_words
+}
+
+test "a line that only ends like a list's heading may be a lead-in" {
+  check_warnings(Document("- - none of these:\n\n    - [a]."))
 }
