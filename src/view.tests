@@ -478,6 +478,35 @@ test "the preview shows a heading that's indented by a tab, or far to the right"
   expect preview_of(" ".repeat(60) + "Home policy\n{flood}").contains("Home policy\nWe cover:\n")
 }
 
+test "a far-indented list is previewed further left, and saved where it was" {
+  text = "\t\t\t(i) We cover [fire] or [smoke] and [occupied] or [let] and [alarmed] or [guarded]."
+  expect preview_of(text) == """
+    (i) We cover:
+        - at least one of these:
+            - [fire]
+            - all of these:
+                - [smoke]
+                - at least one of these:
+                    - [occupied]
+                    - all of these:
+                        - [let]
+                        - at least one of these:
+                            - [alarmed]
+                            - [guarded]
+    """
+  expect after(text, ["\r", "\r"]).0.document.text
+    .starts_with("\t\t\t(i) We cover:\n{" ".repeat(28)}- at least one of these:\n")
+}
+
+test "no word of a far-indented preview is split" {
+  expect preview_of(" ".repeat(40) + flood) == preview_of(flood)
+}
+
+test "a far-indented list is legible once it's saved too" {
+  screen = screen_after(" ".repeat(70) + flood, ["\r", "\r"])
+  expect screen.contains("- all of these:\n- [storm]\n- [the home is occupied]\n")
+}
+
 test "the deepest list has room for its words" {
   text = "[a] or [b] and [c] or [d] and [e] or [f] and [subsidence] or [h]"
   expect screen_after(text, ["\r", "\t", down.repeat(9)]).contains("- [subsidence]")
