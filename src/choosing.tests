@@ -1,7 +1,9 @@
 // What can be read while choosing, for drawn wording on screens of 80 by 24 or more.
 import unicode
 import extra/term_ui as ui
+import extra/tui
 import ./editor { Editor }
+import ./pages { Pick }
 import ./samples { WordIndex }
 
 type Extra = Int where 0 <= it <= 40
@@ -103,4 +105,100 @@ test "so it is if its words take more rows in a wider panel" {
 
 test "so it is under a warning that could fill the screen" {
   check_reading(warning_words(200) + "[a] or [b] and [c]", (80, 24), [0])
+}
+
+// The rows of the preview, as Down scrolls it to the one that has just `last_word`.
+fn previewed_rows(edit user: Editor, last_word: Str) -> List<Text> {
+  var rows = rows_in_preview(user.press("\t"))
+  while not rows.any(row => row.trim() == last_word) {
+    rows.push(rows_in_preview(user.press("\x1b[B")).last() else panic("it has no rows"))
+    expect rows.size < 1000
+  }
+
+  rows
+}
+
+fn rows_in_preview(frame: tui.Frame) -> List<Text> {
+  frame.text().lines().filter_map(row => {
+    (try row.cut_text("││ ").1).replace("┃", "").replace("│", "")
+  })
+}
+
+fn column_of(line: Str) -> Int { line.replace("\t", " ".repeat(8)).bytes.skip(0, " ") }
+
+// A line of the file, and the columns where it starts there and in the preview.
+data Shown { line: Text, saved: Int, previewed: Int }
+
+// Checks that the preview has each word that Enter saves, unbroken, and each line on a new row.
+fn preview_lines(wording: Str, size: (Int, Int), reading: u16) -> List<Shown> {
+  var user = choosing("{wording}\n{" ".repeat(column_of(wording))}END", size)
+  if edit user.app.mode is :choosing(current) {
+    current.select(reading % current.found.readings.size)
+  }
+
+  var rows = previewed_rows(edit user, "END").reversed(), shown = List<Shown>()
+  _ = user.press("\r")
+  for line in user.app.document.text.lines() {
+    previewed = column_of(rows.last() else panic("{line} is missing"))
+    var words = List<Text>()
+    while words.size < line.words().count() and rows.pop() is some(row) {
+      for word in row.words() { words.push(word) }
+    }
+
+    expect words.join(" ") == line.words().list().join(" ")
+    shown.push(Shown { line, saved: column_of(line), previewed })
+  }
+
+  shown
+}
+
+// Lines that are level in the file are level in the preview, and the rest are in the same order.
+fn check_nesting(lines: [Shown]) {
+  for a in lines {
+    expect a.previewed <= a.saved
+    for b in lines { expect (a.saved < b.saved) == (a.previewed < b.previewed) }
+  }
+}
+
+// None is wider than 15 columns, before it gets its bracket.
+const short_words = [
+  "a", "the home", "underinsurances", "well-maintained", "and/or", "洪水と嵐と地震", "(as", "it) !",
+]
+
+type Spaces = Int where 0 <= it <= 120
+data Margin { tabs: Pick, spaces: Spaces }
+data OwnLine { margin: Margin, start: Pick, wording: Picks }
+type OwnLines = List<OwnLine> where it.size <= 6
+
+fn OwnLine.written(self) -> Text {
+  "\t".repeat(@margin.tabs)
+    + " ".repeat(@margin.spaces)
+    + ["", "- ", "(i)\t", "-{" ".repeat(30)}"][@start]
+    + @wording.map(pick => short_words[pick % short_words.size] + " ").join("")
+    + "underinsurances"
+}
+
+test "however a clause is indented, its preview has whole words and the same nesting" (
+  above: OwnLines,
+  lead: OwnLine,
+  drawn: Sentence,
+  below: OwnLines,
+  reading: u16,
+  screen: Screen,
+) {
+  line = "{lead.written()} {drawn.written(short_words)}"
+  lines = above.map(own => own.written()) + [line] + below.map(own => own.written())
+  check_nesting(preview_lines(lines.join("\n"), screen.size(), reading))
+}
+
+const deepest = "[a] or [b] and [c] or [d] and [e] or [f] and [underinsurances] or [h]"
+
+test "so does the deepest list, at every indentation" {
+  check_nesting(preview_lines(" ".repeat(each(0..=90)) + "1. If {deepest}", (80, 24), 0))
+}
+
+test "a list keeps its nesting below more levels than the preview has columns" {
+  steps = List.filled_by(100, column => " ".repeat(column) + "- underinsurances\n").join("")
+  lines = preview_lines(steps + " ".repeat(each(0, 40, 200)) + "If {deepest}", (80, 24), 0)
+  check_nesting(lines.filter(shown => shown.line.has('[') or shown.line.ends_with("these:")))
 }
