@@ -45,6 +45,7 @@
 - Text with no brackets is kept and listed, but isn't checked. A sentence with one condition isn't rewritten.
 - Of the cases that could happen, an example has as few true conditions as it can. A true [not occupied] counts like any other.
 - While I choose, a warning takes at most a quarter of the screen's rows, and ends in an ellipsis if it needs more. Space works from any panel, and a newly selected reading starts at its first part.
+- The preview has the file's indentation if that leaves room for its words. Otherwise its leftmost line goes to the edge, and its levels are at most four columns apart. If my own lines have more levels than there are columns for (about 30, at 80 columns), some of those share a level, but the list's never do. A saved list is shown in the same way.
 - A list gets a paragraph of its own, even if another clause shared its line. The words before the first condition go above it, and those after the last go below it, with their own line breaks and indentation. Those above get a colon, unless they end in `:`, `.`, `?` or `!`, or their last line has only bullets and labels. A line such as `- none of these` is left with no colon, even one that it had, so that it isn't taken for the list's heading. A lone full stop, and commas or semicolons next to the list, are dropped.
 - A rewrite first drops each group's parentheses and the space just inside them, including line breaks. The rules for a list's layout apply to what's left.
 - A list starts as far right as the line that held its first condition, even if that's an unindented second line of an item, and four columns further if that line starts with a bullet or a label. A sentence that began in mid-line moves to the left edge, and is measured from there.

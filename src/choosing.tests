@@ -162,7 +162,7 @@ fn check_nesting(lines: [Shown]) {
 
 // None is wider than 15 columns, before it gets its bracket.
 const short_words = [
-  "a", "the home", "underinsurances", "well-maintained", "and/or", "洪水と嵐と地震", "(as", "it) !",
+  "a", "the home", "underinsurances", "well-maintained", "and/or", "洪水と嵐と地震", "(as", "it) /",
 ]
 
 type Spaces = Int where 0 <= it <= 120

@@ -3,7 +3,9 @@ import extra/term_ui as ui
 import extra/tui { Run, Style }
 import ./analysis { Analysis }
 import ./clause { Clause, Obstacle }
+import ./fitting
 import ./grouping { max_conditions }
+import ./list_text { indentation }
 import ./readings { Example }
 
 pub const good = Style { color: :green }
@@ -11,6 +13,10 @@ pub const doubtful = Style { color: :yellow }
 pub const bad = Style { color: :red }
 pub const muted = Style { dim: true }
 const structure = Style { color: :cyan, bold: true }
+
+// What a panel needs beside a line's indentation: its border, padding and scroll bar, a bullet, and
+// a word of 15 columns in brackets.
+pub const columns_beside_indentation = 24
 
 pub fn verdict(shown: Clause) -> Run {
   // Green is only for a list or a single reading, with nothing left out of account.
@@ -35,10 +41,10 @@ pub fn verdict(shown: Clause) -> Run {
   }
 }
 
-pub fn details(shown: Clause, screen_rows: Size) {
+pub fn details(shown: Clause, screen_columns: Size, screen_rows: Size) {
   ui.panel(verdict(shown).text, height: :fill, padding: (1, 0), () => {
     ui.scroll_list("details", max(shown.reading_count(), 1), index => {
-      if index == 0 { remarks(shown) }
+      if index == 0 { remarks(shown, screen_columns) }
       if shown.finding is :checked(found) { numbered_reading(found, index) }
     })
 
@@ -50,7 +56,7 @@ pub fn details(shown: Clause, screen_rows: Size) {
   }
 }
 
-fn remarks(shown: Clause) {
+fn remarks(shown: Clause, columns: Size) {
   caution(shown)
   match shown.finding {
     :no_conditions => ui.text("Put each condition in [square brackets] to check it.", style: muted)
@@ -61,7 +67,9 @@ fn remarks(shown: Clause) {
     }
   }
 
-  if shown.finding is not :checked(_) { indented_text(shown.text) }
+  if shown.finding is not :checked(_) {
+    indented_text(fitting.narrowed(shown.text, columns - columns_beside_indentation))
+  }
 }
 
 pub fn caution(shown: Clause) {
@@ -90,8 +98,8 @@ fn explanation(obstacle: Obstacle) -> Text {
 }
 
 // A list's item wraps within its own indentation, which carries its meaning. Any other line is
-// plain text, since its indentation may have tabs, or be wider than the panel.
-pub fn indented_text(text: Str) {
+// plain text.
+fn indented_text(text: Str) {
   for line in text.lines() {
     if line.trim_start().strip_prefix("- ") is some(content) {
       ui.row(() => {
@@ -101,6 +109,19 @@ pub fn indented_text(text: Str) {
     } else {
       ui.text(line)
     }
+  }
+}
+
+// Each line wraps within its own indentation, and only at a space unless a word is too wide.
+pub fn preview_text(text: Str, columns: Int) {
+  for line in text.lines() {
+    words = fitting.unindented(line)
+    bullet = if words.starts_with("- ") { "- " } else { "" }
+    margin = " ".repeat(indentation(line)) + bullet
+    ui.row(() => {
+      ui.label(margin, width: :fixed(margin.size))
+      ui.text(fitting.wrapped_at_spaces(words[bullet.size..], columns - margin.size), width: :fill)
+    })
   }
 }
 

@@ -3,7 +3,9 @@ import extra/term_ui as ui
 import ./app { App }
 import ./choice { Choice }
 import ./clause { Clause }
-import ./findings_view
+import ./findings_view { columns_beside_indentation }
+import ./fitting
+import ./list_text { indentation }
 import ./sentence { on_one_line }
 
 const instructions = """
@@ -12,20 +14,21 @@ const instructions = """
   We cover [flood] or [storm] and [the home is occupied].
   """
 
+const frame_width = 4  // a panel's border and padding, on both sides
 const scroll_bar_width = 1
 
 pub fn show(edit app: App) {
   ui.with_size((columns, rows) => match app.mode {
-    :browsing => ui.component("browser", () => browser(edit app, rows))
+    :browsing => ui.component("browser", () => browser(edit app, columns, rows))
     :choosing(_) => ui.component("chooser", () => chooser(edit app, columns, rows))
-    :writing(_) => ui.component("writer", () => writer(edit app, rows))
+    :writing(_) => ui.component("writer", () => writer(edit app, columns, rows))
     :deleting => ui.component("deleter", () => deleter(edit app, columns, rows))
   })
 
   ui.key_help()
 }
 
-fn browser(edit app: App, rows: Size) {
+fn browser(edit app: App, columns: Size, rows: Size) {
   opened = app.document
   ui.panel(summary(opened.clauses), height: :fit, padding: (1, 0), () => {
     height = ui.Length.fixed(max(min(opened.clauses.size, rows / 4), 1))
@@ -35,7 +38,7 @@ fn browser(edit app: App, rows: Size) {
   })
 
   if app.selected_clause() is some(selected) {
-    findings_view.details(selected, rows)
+    findings_view.details(selected, columns, rows)
     if selected.can_be_rewritten() and ui.is_pressed(:enter, help: "choose") {
       app.start_choosing()
     }
@@ -85,11 +88,7 @@ fn comparison(edit current: Choice, columns: Size, rows: Size) {
       ui.with_size((width, height) => { part_count = reading_list(edit current, width, height) })
     })
 
-    title = "Reading {current.reading + 1} of {found.readings.size}, as a list"
-    preview = current.rewritten()
-    ui.panel(title, width: :fixed(preview_width(preview, columns)), padding: (1, 0), () => {
-      ui.scroll("preview", () => findings_view.indented_text(preview))
-    })
+    preview_panel(current, columns)
   })
 
   if current.example() is some(example) { findings_view.example_panel(found, example, rows) }
@@ -131,13 +130,22 @@ fn reading_list(edit current: Choice, columns: Size, rows: Size) -> Size {
   parts.size
 }
 
-// A deeply indented list gets more than half of the screen, to leave room for its words.
-fn preview_width(preview: Str, columns: Size) -> Size {
-  deepest = preview.lines().map(line => line.bytes.skip(0, " ")).max() else 0
-  (deepest + 24).clamp(columns / 2, columns * 2 / 3)
+// A deeply indented list gets up to two thirds of the screen, to leave room for its words.
+fn preview_panel(current: Choice, columns: Size) {
+  widest = columns * 2 / 3
+  preview = fitting.narrowed(current.rewritten(), widest - columns_beside_indentation)
+  deepest = preview.lines().map(line => indentation(line)).max() else 0
+  width = (deepest + columns_beside_indentation).clamp(columns / 2, widest)
+
+  title = "Reading {current.reading + 1} of {current.found.readings.size}, as a list"
+  ui.panel(title, width: :fixed(width), padding: (1, 0), () => {
+    ui.scroll("preview", () => {
+      findings_view.preview_text(preview, width - frame_width - scroll_bar_width)
+    })
+  })
 }
 
-fn writer(edit app: App, rows: Size) {
+fn writer(edit app: App, columns: Size, rows: Size) {
   :writing(draft) = edit app.mode else return
   title = if draft.is_new { "New clause" } else { "Edit clause" }
   ui.panel(
@@ -151,7 +159,7 @@ fn writer(edit app: App, rows: Size) {
 
   draft.check()
   if draft.clause_to_show() is some(typed) {
-    findings_view.details(typed, rows)
+    findings_view.details(typed, columns, rows)
   } else {
     instructions_panel("How to write it")
   }

@@ -490,7 +490,8 @@ test "a far-indented list is previewed further left, and saved where it was" {
                     - [occupied]
                     - all of these:
                         - [let]
-                        - at least one of these:
+                        - at least one of
+                          these:
                             - [alarmed]
                             - [guarded]
     """

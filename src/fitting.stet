@@ -1,0 +1,44 @@
+// Fits indented wording into a panel. This is only for showing it, and never for saving it.
+import unicode
+import extra/tui { Run }
+import unicode/wrapping
+import ./list_text { indentation, is_heading }
+
+const widest_step = 4
+
+// If any line is indented by more than `room`, moves the levels left and closer together. Lines
+// that were level stay level, and those that were further right stay further right.
+pub fn narrowed(text: Str, room: Int) -> Text {
+  lines = text.lines()
+  if lines.all(line => indentation(line) <= room) { return text }
+
+  // Where there aren't columns for every level, a list keeps its own, since they carry its meaning.
+  // Each other line then joins the nearest level on its left.
+  var levels = levels_of(lines)
+  if levels.size > room + 1 {
+    levels = levels_of(lines.filter(line => {
+      line.has('[') or is_heading(line) or indentation(line) == levels[0]
+    }))
+  }
+
+  step = (room / max(levels.size - 1, 1)).clamp(1, widest_step)
+  lines
+    .map(line => {
+      column = indentation(line)
+      rank = levels.partition_point(level => level <= column) - 1
+      " ".repeat(min(column, rank * step)) + unindented(line)
+    })
+    .join("\n")
+}
+
+fn levels_of(lines: [Str]) -> List<Int> {
+  Set.of(lines.map(line => indentation(line))).keys().sorted()
+}
+
+pub fn unindented(line: Str) -> Str { unicode.split_prefix_where(line, char => char.is_space()).1 }
+
+// Left to itself, the screen would also break a row inside a word, as at a hyphen.
+pub fn wrapped_at_spaces(words: Str, columns: Int) -> Text {
+  if tui.wrap([Run { text: words }], max(columns, 1)).size <= 1 { return words }
+  wrapping.at_spaces(words, F64(columns), word => F64(tui.display_width(word))).join("\n")
+}
