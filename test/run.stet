@@ -67,6 +67,23 @@ fn main() {
   wait_for(terminal, edit screen, "False:      [not a], [not c], [b], [d]")
   terminal.add("\ru".bytes)
 
+  // A lead-in warns on each of many items. Enter finishes the draft after Tab.
+  items = "We do not cover:" + "\n- [wear] or [rot].".repeat(20_000)
+  terminal.add("a\x1b[200~{items}\x1b[201~\t\r".bytes)
+  wait_for(terminal, edit screen, "20000 partly checked")
+  terminal.add("u".bytes)
+
+  // A long reading and its far-indented list can both be read to their ends.
+  indented = " ".repeat(200) + longest.replace("[h]", "[{"very ".repeat(50)}well-maintained]")
+  terminal.add("a\x1b[200~{indented}\x1b[201~\r\r".bytes)
+  wait_for(terminal, edit screen, "… cut, part 1 of 3")
+  terminal.add("  ".bytes)
+  wait_for(terminal, edit screen, "… cut, part 3 of 3")
+  wait_for(terminal, edit screen, "]))))))")
+  terminal.add("\t\x1b[F".bytes)
+  wait_for(terminal, edit screen, " well-maintained] ")
+  terminal.add("\ruu".bytes)
+
   // A draft is checked as it's typed, even a long series in deeply nested parentheses.
   series = "(".repeat(9999) + "[a]" + ", [b])".repeat(9998) + " or [last])"
   terminal.add("a[a], [b] or ([c] if [d]) and [e]".bytes)
