@@ -27,6 +27,9 @@ pub type Clause {
   // Its readings take account of every condition in its text, and there are at most 8.
   claim if @finding is :checked(found) { found.terms.size == @text.bytes.count_of('[') <= 8 }
 
+  // Lead-ins only add to its warnings.
+  claim every word in @own_words { @loose_words.has(word) }
+
   // Brackets are never passed over as plain wording, and a sentence isn't taken for a list.
   claim if @finding is :no_conditions { not @text.has('[') and not @text.has(']') }
   claim if @finding is :list { list_text.has_list(@text) }
@@ -86,8 +89,8 @@ pub fn Clause.new(text: Str) -> Clause {
 
 // The clause with the warning words of just these lead-ins, whichever it had before.
 pub fn under_lead_ins(take known: Frozen<Clause>, words: [Text]) -> Frozen<Clause> {
-  claim result.text == known.text
-  claim result.is_warned_of(words)
+  claim result.text == known.text and identical(result.finding, known.finding)
+  claim result.is_warned_of(words) and result.own_words == known.own_words
 
   if known.finding is :no_conditions | :unchecked(_) { return known }
 
