@@ -1,8 +1,5 @@
 # Notes
 
-## Open questions
-- Should a rewrite be able to end a lead-in's reach? Today it can. In `We do not cover:⏎1. [a] or [b]. See note 4.⏎2. [c].`, where ⏎ is a line break, rewriting item 1 leaves "See note 4." at the start of a paragraph, so item 2 turns green. That follows the ticket, which ends the reach at such a paragraph and keeps rewrites as they were.
-
 ## Rules that must always hold
 1. No way of grouping my clause, with its series and provisos, is missed, and none is made up.
 2. Readings that agree on every combination of conditions that could happen count as one.
@@ -15,7 +12,7 @@
 9. Choosing a reading never joins, drops or changes my lines above and below the conditions, apart from the punctuation and spaces next to the list.
 10. Nothing is deleted until I've been able to read all of it, and have agreed.
 11. Deleting a clause changes no line of wording that the clause isn't on.
-12. None of my other lines ever reads as part of a rewritten list, and the list never leaves the item that its sentence was in.
+12. Going by indentation, none of my other lines is ever part of a rewritten list, and the list stays in the item that its sentence was in, unless that sentence began in mid-line.
 13. A clause with a warning word before or after its conditions is never green, however its lines are wrapped.
 14. No reading splits what I put in parentheses.
 15. A reading typed just as the screen shows it has one reading, with the same meaning.
