@@ -3,6 +3,7 @@ import unicode
 import extra/term_ui as ui
 import extra/tui
 import ./editor { Editor }
+import ./keyboard { down, end, page_down, up }
 import ./pages { Pick }
 import ./samples { WordIndex }
 
@@ -67,7 +68,7 @@ fn warning_words(count: Size) -> Text {
 fn check_reading(text: Str, size: (Int, Int), moves: [u8]) {
   var user = choosing(text, size)
   for move in moves {
-    var frame = user.press(["\x1b[B", "\x1b[A", "\x1b[F", "\x1b[6~", "\t"][move % 5])
+    var frame = user.press([down, up, end, page_down, "\t"][move % 5])
     :choosing(current) = copy user.app.mode else panic("it isn't choosing")
     number = "{current.reading + 1}."
     whole = ink(current.found.parenthesized(current.found.readings[current.reading]))
@@ -111,7 +112,7 @@ test "so it is under a warning that could fill the screen" {
 fn previewed_rows(edit user: Editor, last_word: Str) -> List<Text> {
   var rows = rows_in_preview(user.press("\t"))
   while not rows.any(row => row.trim() == last_word) {
-    rows.push(rows_in_preview(user.press("\x1b[B")).last() else panic("it has no rows"))
+    rows.push(rows_in_preview(user.press(down)).last() else panic("it has no rows"))
     expect rows.size < 1000
   }
 

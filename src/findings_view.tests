@@ -1,14 +1,15 @@
 // These tests draw a sentence and some keys, and judge the screen by its words alone.
 import extra/tui
 import ./editor { Columns, Editor }
+import ./keyboard { down, end, home, left, page_down, page_up, pasted, right, up }
 import ./reader { bracketed, list_covers, reading_covers }
 import ./samples { Link, Links, chain, every_chain, every_combination, name_index }
 
 // Undoes any wrapping, and drops the borders at each side.
 fn unwrapped(text: Str) -> Text { text.replace("│", " ").words().list().join(" ") }
 
-fn between(text: Str, start: Str, end: Str) -> Str {
-  (text.cut_text(start).1 else panic("{start} is missing")).cut_text(end).0
+fn between(text: Str, first: Str, last: Str) -> Str {
+  (text.cut_text(first).1 else panic("{first} is missing")).cut_text(last).0
 }
 
 // Returns the words of a reading such as "2. [c0] or [c1]", which has to be the sentence's reading
@@ -52,7 +53,7 @@ fn check_each_screen(links: [Link], columns: Columns) {
   check_example(user.press("\r"), written)
 
   user = Editor("", columns)
-  check_example(user.press("a\x1b[200~We cover {written}.\x1b[201~"), written)
+  check_example(user.press("a" + pasted("We cover {written}.")), written)
 }
 
 test "the case on each screen separates its two readings, with the fewest true conditions" (
@@ -75,14 +76,14 @@ test "a case with no false conditions says so" {
 }
 
 table Key   | bytes: Str {
-  up        | "\x1b[A"
-  down      | "\x1b[B"
-  right     | "\x1b[C"
-  left      | "\x1b[D"
-  home      | "\x1b[H"
-  end       | "\x1b[F"
-  page_up   | "\x1b[5~"
-  page_down | "\x1b[6~"
+  up        | up
+  down      | down
+  right     | right
+  left      | left
+  home      | home
+  end       | end
+  page_up   | page_up
+  page_down | page_down
   tab       | "\t"
 }
 
@@ -163,12 +164,12 @@ test "a draft doesn't look clear while any of its sentences has a problem" {
 }
 
 table Move         | keys: Str {
-  scroll           | "\t\t\x1b[F"
-  scroll_and_leave | "\t\t\x1b[F\t"
+  scroll           | "\t\t{end}"
+  scroll_and_leave | "\t\t{end}\t"
   next             | "n"
-  down             | "\x1b[B"
-  up               | "\x1b[A"
-  right            | "\x1b[C"
+  down             | down
+  up               | up
+  right            | right
   tab              | "\t"
 }
 

@@ -3,6 +3,7 @@ import unicode
 import ./clause { Clause }
 import ./document { Document }
 import ./editor { Editor }
+import ./keyboard { backspace }
 import ./pages { Pick, endings, margins }
 import ./splitting { clause_spans }
 
@@ -132,7 +133,7 @@ test "a draft has the warnings that it has once it's finished" (lines: Lines, la
     expect draft_warnings(user) == user.app.selected_clause()?.loose_words
     _ = user.press(" ")
     expect draft_warnings(user) == user.app.selected_clause()?.loose_words
-    _ = user.press("\x7f\r")
+    _ = user.press("{backspace}\r")
   }
 
   _ = user.press("a" + Line { ..last, wording: 0, ending: 0 }.written().replace("\t", " "))

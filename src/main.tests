@@ -3,6 +3,7 @@ import sockets { FakeSignals }
 import system { FakeDisk, FakeEnv, FakeLog, FakeStdin, FakeStdout }
 import tasks
 import unix { FakeTerminal }
+import ./keyboard { down, interrupt }
 
 with Env = FakeEnv { vars: Map(), arguments: ["policy.txt"] },
   Fs, Disk = FakeDisk.new(),
@@ -22,7 +23,7 @@ test "q quits, and the terminal is put back" {
 
 test "Ctrl-C isn't a success" {
   run_as_written()
-  Stdin.after(1s, "\x03")
+  Stdin.after(1s, interrupt)
   expect main() == 130
 }
 
@@ -41,7 +42,7 @@ test "it says so if there's no terminal" {
 test "a change is saved, and the rest of the file is kept byte for byte" {
   run_as_written()
   io.save("policy.txt", "\u{feff}Title \r\n\r\n[a] or [b]\r\n")
-  Stdin.after(1s, "\x1b[B\r\rq")
+  Stdin.after(1s, "{down}\r\rq")
   expect main() == 0
   expect io.read("policy.txt")
     == "\u{feff}Title \r\n\r\n- at least one of these:\r\n    - [a]\r\n    - [b]\r\n".bytes
@@ -52,7 +53,7 @@ test "a deletion is saved at Enter, and not on leaving" {
   (keys, saved) = each(("d", "[a]\n\n[b]\n"), ("dd", "[a]\n\n[b]\n"), ("d\r", "[b]\n"))
   io.save("policy.txt", "[a]\n\n[b]\n")
   Stdin.after(1s, keys)
-  Stdin.after(2s, "\x03")
+  Stdin.after(2s, interrupt)
   expect main() == 130 and io.read_text("policy.txt") == saved
 }
 
@@ -85,7 +86,7 @@ test "with no file, the wording is printed at the end" {
 
 test "a draft is printed after Ctrl-C" {
   run_as_written()
-  Stdin.after(1s, "a[flood] or\x03")
+  Stdin.after(1s, "a[flood] or{interrupt}")
   expect main() == 130 and Stdout.out.ends_with("Unfinished draft: [flood] or\n")
 }
 

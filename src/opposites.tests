@@ -1,6 +1,7 @@
 // What the editor shows for a sentence that has a condition and its opposite.
 import ./editor { Editor }
 import ./findings_view
+import ./keyboard { down, pasted, right }
 import ./model { Draft, with_wordings, wordings }
 import ./reader { bracketed, reading_covers }
 import ./samples { Link, Links, analyzed, every_chain }
@@ -15,7 +16,7 @@ fn screen_after(text: Str, keys: Str = "") -> Text {
 
 // In the list of clauses, while choosing and while typing.
 fn each_screen(text: Str) -> Text {
-  (opened, keys) = each((text, ""), (text, "\r"), ("", "a\x1b[200~{text}\x1b[201~"[..]))
+  (opened, keys) = each((text, ""), (text, "\r"), ("", "a{pasted(text)}"[..]))
   screen_after(opened, keys)
 }
 
@@ -74,7 +75,7 @@ test "a condition may be in two pairs" {
 test "any two readings that are compared have a case that could happen" {
   text = "We cover [theft] if [occupied] or [forced entry] if [not occupied]."
   expect screen_after(text).contains("╭ 4 readings ")
-  screen = screen_after(text, "\r" + "\x1b[B".repeat(each(0..4)) + "\x1b[C".repeat(each(0..3)))
+  screen = screen_after(text, "\r" + down.repeat(each(0..4)) + right.repeat(each(0..3)))
   expect screen.contains("True: [theft], [occupied] False: [forced entry], [not occupied] C")
     or screen.contains("True: [forced entry], [not occupied] False: [theft], [occupied] C")
 }
@@ -165,7 +166,7 @@ fn check_against_model(links: [Link], keys: Str) {
 type Arrows = List<Bool> where it.size <= 6
 
 test "readings and examples go by the cases that could happen" (links: Links, arrows: Arrows) {
-  moves = arrows.map(is_down => if is_down { "\x1b[B" } else { "\x1b[C" }).join("")
+  moves = arrows.map(is_down => if is_down { down } else { right }).join("")
   check_against_model(links, if arrows.is_empty() { "" } else { "\r{moves}" })
 }
 

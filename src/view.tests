@@ -1,11 +1,8 @@
 // A Session runs the view with no terminal.
 import extra/tui
 import ./document { Document }
+import ./keyboard { backspace, down, end, erase_to_line_start, escape, left, right, up }
 
-const down = "\x1b[B"
-const right = "\x1b[C"
-const left = "\x1b[D"
-const escape = "\x1b"
 const flood = "We cover [flood] or [storm] and [the home is occupied]."
 
 fn render(edit session: ui.Session, edit app: App) -> tui.Frame {
@@ -48,8 +45,8 @@ test "the first ambiguous clause is shown with its readings, and a case that sep
 test "the next clause's case is shown, even if the last one's was scrolled" {
   long = "the policyholder knew of the defect before the policy began, ".repeat(3)
   text = "[a {long}] or [b {long}] and [c]\n\n[d {long}] or [e {long}] and [f]"
-  expect not screen_after(text, ["\t\t\x1b[F"]).contains("True:")
-  expect screen_after(text, ["\t\t\x1b[F", "n"]).contains("True: [d ")
+  expect not screen_after(text, ["\t\t{end}"]).contains("True:")
+  expect screen_after(text, ["\t\t{end}", "n"]).contains("True: [d ")
 }
 
 expect screen_after("{flood}\n\n[a] or [b] and [c] or [d]\n\n[a] or [b]").contains(" 2 ambiguous,")
@@ -124,7 +121,7 @@ test "a lead-in reaches across blank lines, and its warnings follow an edit and 
   text = "We do not cover:\n\n- [flood] or [storm].\n\n- [wear] or [rot]."
   expect verdicts(text) == ["no brackets", "1 reading?", "1 reading?"]
 
-  reword = "\x1b[Ae\x15We cover:\r"
+  reword = "{up}e{erase_to_line_start}We cover:\r"
   expect screen_after(text, [reword])
     .contains("1 reading - [flood] or [storm].\n1 reading - [wear]")
   expect screen_after(text, [reword, "u"])
@@ -648,7 +645,7 @@ test "Enter finishes a new clause from any panel, and the help line says so" {
 }
 
 test "Enter finishes an edit after Tab" {
-  expect after("We cover [flood].", ["e\x7f or [storm].", "\t", "\r"]).0.document.text
+  expect after("We cover [flood].", ["e{backspace} or [storm].", "\t", "\r"]).0.document.text
     == "We cover [flood] or [storm]."
 }
 
@@ -659,7 +656,7 @@ test "a list can be edited, and keeps its lines" {
 }
 
 test "a blank or unchanged draft changes nothing" {
-  (app, _) = after(flood, [each("a  \r", "e\r", "e\x15\r")])
+  (app, _) = after(flood, [each("a  \r", "e\r", "e{erase_to_line_start}\r")])
   expect app.mode is :browsing and not app.can_undo()
 }
 

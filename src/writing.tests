@@ -2,6 +2,9 @@
 import unicode
 import ./document { Document }
 import ./editor { Editor }
+import ./keyboard {
+  backspace, delete, down, erase_to_line_end, erase_to_line_start, left, right, to_line_start, up,
+}
 import ./pages { Page, Pick, endings, margins }
 
 fn line_break_of(text: Str) -> Str {
@@ -128,8 +131,8 @@ test "e changes just the characters that are typed or erased" (target: Target, s
   var characters = characters_of(original), cursor = characters.size
   for stroke in strokes {
     place = stroke.place % (characters.size + 1)
-    keys = "\x1b[D".repeat(max(cursor - place, 0)) + "\x1b[C".repeat(max(place - cursor, 0))
-    _ = user.press(keys + ["é", " ", "\n", "\x7f"][Int(stroke.action)])
+    keys = left.repeat(max(cursor - place, 0)) + right.repeat(max(place - cursor, 0))
+    _ = user.press(keys + ["é", " ", "\n", backspace][Int(stroke.action)])
 
     cursor = if stroke.action is :backspace { max(place - 1, 0) } else { place + 1 }
     match stroke.action {
@@ -156,7 +159,7 @@ test "e changes just the characters that are typed or erased" (target: Target, s
 
 test "the lines between two changes keep their endings, in a file that mixes them" {
   var user = Editor("a\nb\nc\r\n[d]\n")
-  _ = user.press("ex\x1b[A\x1b[A\x1b[Ay\r")
+  _ = user.press("ex{up.repeat(3)}y\r")
   expect user.app.document.text == "ay\nb\nc\r\n[d]x\n"
 }
 
@@ -166,7 +169,7 @@ test "erasing a heading's line leaves the next line's indentation as it was" {
   user.app.selected = wordings_in(above).size
 
   // Go up to the heading's line, clear it and delete its line break.
-  _ = user.press("e\x1b[A\x01\x0b\x1b[3~\r")
+  _ = user.press("e{up}{to_line_start}{erase_to_line_end}{delete}\r")
   expect user.app.document.text == "{above}    We cover [b].\n"
 }
 
@@ -179,11 +182,11 @@ test "a line that's erased or added with e changes no other line" (drawn: Target
 
   steps_up = 1 + choice % original.count("\n")
   at = (above + original).count("\n") - steps_up
-  _ = user.press("e" + "\x1b[A".repeat(steps_up) + "\x01")
+  _ = user.press("e" + up.repeat(steps_up) + to_line_start)
 
   var lines = text.split_inclusive('\n').map(line => copy line)
   if each(true, false) {
-    _ = user.press("\x0b\x1b[3~\r")
+    _ = user.press("{erase_to_line_end}{delete}\r")
     _ = lines.remove(at)
   } else {
     _ = user.press("New\n\r")
@@ -220,23 +223,23 @@ test "an edit that adds a list keeps every line, and sets the clause apart" (dra
 }
 
 test "a clause that's edited into a list keeps the indentation of the words above that" {
-  (keys, saved) = each(("\x7f".repeat(5) + ":\n", "  4. We cover:\n"), ("\x15", ""))
+  (keys, saved) = each((backspace.repeat(5) + ":\n", "  4. We cover:\n"), (erase_to_line_start, ""))
   var user = Editor("  3. We pay [a].\n  4. We cover [b].\n")
-  _ = user.press("\x1b[Be{keys}{list}\r")
+  _ = user.press("{down}e{keys}{list}\r")
   expect user.app.document.text == "  3. We pay [a].\n\n{saved}{list}\n"
 }
 
 table Change | keys: Str {
   add        | "a[p] or [q] and [r]\r"
   edit_it    | "ex\r"
-  edit_back  | "ex\x7f\r"
+  edit_back  | "ex{backspace}\r"
   pad        | "e \r"
   end_line   | "e\n\r"
   add_blank  | "a \r"
   rewrite    | "\r\r"
   delete     | "d\r"
-  move_up    | "\x1b[A"
-  move_down  | "\x1b[B"
+  move_up    | up
+  move_down  | down
   undo       | "u"
 }
 
