@@ -1,11 +1,11 @@
 // What can be read while choosing, for drawn wording on screens of 80 by 24 or more.
 import unicode
 import extra/term_ui as ui
-import extra/tui
 import ./editor { Editor }
 import ./keyboard { down, end, page_down, up }
 import ./pages { Pick }
 import ./samples { WordIndex }
+import ./screen { preview_rows }
 
 type Extra = Int where 0 <= it <= 40
 data Screen { extra_columns: Extra, extra_rows: Extra }
@@ -110,19 +110,13 @@ test "so it is under a warning that could fill the screen" {
 
 // The rows of the preview, as Down scrolls it to the one that has just `last_word`.
 fn previewed_rows(edit user: Editor, last_word: Str) -> List<Text> {
-  var rows = rows_in_preview(user.press("\t"))
+  var rows = preview_rows(user.press("\t"))
   while not rows.any(row => row.trim() == last_word) {
-    rows.push(rows_in_preview(user.press(down)).last() else panic("it has no rows"))
+    rows.push(preview_rows(user.press(down)).last() else panic("it has no rows"))
     expect rows.size < 1000
   }
 
   rows
-}
-
-fn rows_in_preview(frame: tui.Frame) -> List<Text> {
-  frame.text().lines().filter_map(row => {
-    (try row.cut_text("││ ").1).replace("┃", "").replace("│", "")
-  })
 }
 
 fn column_of(line: Str) -> Int { line.replace("\t", " ".repeat(8)).bytes.skip(0, " ") }

@@ -4,13 +4,7 @@ import ./editor { Columns, Editor }
 import ./keyboard { down, end, home, left, page_down, page_up, pasted, right, up }
 import ./reader { bracketed, list_covers, reading_covers }
 import ./samples { Link, Links, chain, every_chain, every_combination, name_index }
-
-// Undoes any wrapping, and drops the borders at each side.
-fn unwrapped(text: Str) -> Text { text.replace("│", " ").words().list().join(" ") }
-
-fn between(text: Str, first: Str, last: Str) -> Str {
-  (text.cut_text(first).1 else panic("{first} is missing")).cut_text(last).0
-}
+import ./screen { between, example_text, preview_rows, unwrapped }
 
 // Returns the words of a reading such as "2. [c0] or [c1]", which has to be the sentence's reading
 // with that number.
@@ -121,8 +115,7 @@ fn check_choice(links: [Link], columns: Columns, keys: [Key]) {
   // The preview showed that list, under that reading's number.
   count = samples.analyzed(written).readings.size
   expect screen.contains("Reading {highlighted.cut('.').0} of {count}, as a list")
-  previewed = frame.text().lines().filter_map(row => row.cut_text("││").1).join(" ")
-  expect unwrapped(previewed.replace("┃", "")) == unwrapped("We cover: {list}")
+  expect unwrapped(preview_rows(frame).join(" ")) == unwrapped("We cover: {list}")
 
   // It's the same if the keys all arrive before the screen is drawn.
   _ = hurried.press("\r" + keys.map(key => key.bytes).join("") + "\r")
@@ -178,10 +171,8 @@ type Moves = List<Move> where it.size <= 8
 // The panel that a screen which was just opened would have for the editor's state.
 fn fresh_example(user: Editor, size: (Size, Size)) -> Text {
   var fresh = Editor { app: user.app, session: ui.Session.new(size) }
-  example_in(fresh.press(""))
+  example_text(fresh.press(""))
 }
-
-fn example_in(frame: tui.Frame) -> Text { between(frame.text(), "A case where it matters", "╰") }
 
 fn compared(user: Editor) -> List<Size> {
   if user.app.mode is :choosing(current) {
@@ -199,6 +190,6 @@ test "each new case is shown from its top, whatever was scrolled before" (moves:
   for move in moves {
     before = compared(user)
     frame = user.press(move.keys)
-    if compared(user) != before { expect example_in(frame) == fresh_example(user, (60, 20)) }
+    if compared(user) != before { expect example_text(frame) == fresh_example(user, (60, 20)) }
   }
 }

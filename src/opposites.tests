@@ -5,13 +5,14 @@ import ./keyboard { down, pasted, right }
 import ./model { Draft, with_wordings, wordings }
 import ./reader { bracketed, reading_covers }
 import ./samples { Link, Links, analyzed, every_chain }
+import ./screen { between, unwrapped }
 
 const drained = "We cover [flood] or [storm] if ([occupied] or ([not occupied] and [drained]))."
 
 // The screen after the keys are typed, with no borders, padding or wrapping.
 fn screen_after(text: Str, keys: Str = "") -> Text {
   var user = Editor(text, 120)
-  user.press(keys).text().replace("│", " ").words().list().join(" ")
+  unwrapped(user.press(keys).text())
 }
 
 // In the list of clauses, while choosing and while typing.
@@ -116,10 +117,6 @@ fn with_names(text: Str) -> Text {
   var named = text.lower_ascii()
   for name, wording in wordings { named = named.replace("[{wording}]", "[c{name}]") }
   named
-}
-
-fn between(text: Str, start: Str, end: Str) -> Str {
-  (text.cut_text(start).1 else panic("{start} is missing")).cut_text(end).0
 }
 
 fn names_in(conditions: Str) -> List<Int> {

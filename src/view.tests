@@ -2,6 +2,7 @@
 import extra/tui
 import ./document { Document }
 import ./keyboard { backspace, down, end, erase_to_line_start, escape, left, right, up }
+import ./screen { preview_rows, readings_panel, unwrapped, words_by_row }
 
 const flood = "We cover [flood] or [storm] and [the home is occupied]."
 
@@ -17,8 +18,8 @@ fn after(text: Str, groups: [Str]) -> (App, Text) {
     session.send_keys(keys)
   }
 
-  screen = render(edit session, edit app).text().replace("│", " ")
-  (app, screen.lines().map(line => line.words().list().join(" ")).join("\n"))
+  screen = words_by_row(render(edit session, edit app))
+  (app, screen)
 }
 
 fn screen_after(text: Str, groups: [Str] = []) -> Text { after(text, groups).1 }
@@ -185,11 +186,7 @@ fn preview_of(text: Str, index: Size = 0) -> Text {
   var app = App(Frozen.of(Document(text))), session = ui.Session.new((80, 24))
   app.selected = index
   app.start_choosing()
-  rows = render(edit session, edit app).text().lines().filter_map(row => {
-    copy (try row.cut_text("││ ").1).trim_end().trim_suffix("│").trim_end()
-  })
-
-  rows.join("\n").trim_end()
+  preview_rows(render(edit session, edit app)).join("\n").trim_end()
 }
 
 const wrapped = "  4. Terms apply.\n     We cover [fire] or [smoke] up to the\n     limit shown."
@@ -368,7 +365,7 @@ test "a rewrite keeps parentheses that make no group" {
 // any of them saves a list, and u brings the original back.
 fn check_readings(text: Str, readings: [Str]) {
   expect verdicts(text) == [readings.size.with_noun("reading")]
-  screen = screen_after(text).replace("\n", " ")
+  screen = unwrapped(screen_after(text))
   for index, reading in readings {
     expect screen.contains("{index + 1}. {reading} ")
     expect verdicts(after("", ["a{reading}\r"]).0.document.text) == ["1 reading"]
@@ -519,12 +516,7 @@ const frozen_pipes = "We pay if [the home has been empty for more than 60 days] 
 fn readings_panel_after(text: Str, keys: Str) -> Text {
   var app = App(Frozen.of(Document(text))), session = ui.Session.new((80, 24))
   session.send_keys("\r{keys}")
-  rows = render(edit session, edit app)
-    .text()
-    .lines()
-    .filter(row => row.contains("││"))
-    .map(row => row.cut_text("││").0.replace("│", " ").replace("┃", " "))
-  rows.join(" ").words().list().join(" ")
+  readings_panel(render(edit session, edit app))
 }
 
 test "a long reading is marked as cut, and Space shows the rest while it stays selected" {
@@ -576,7 +568,7 @@ test "a full stop before a plain if still ends the clause" {
 }
 
 test "the advice offers more than three connecting words" {
-  screen = screen_after("[a] and not [b].").replace("\n", " ")
+  screen = unwrapped(screen_after("[a] and not [b]."))
   expect screen.contains("such as “and”, “or”, “unless”, “provided that” or “except”")
 }
 
