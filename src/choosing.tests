@@ -1,7 +1,7 @@
 // What can be read while choosing, for drawn wording on screens of 80 by 24 or more.
 import unicode
 import extra/term_ui as ui
-import ./editor { Editor }
+import ./editor { Editor, ScreenSize }
 import ./keyboard { down, end, page_down, up }
 import ./pages { Pick }
 import ./samples { WordIndex }
@@ -11,7 +11,7 @@ type Extra = Int where 0 <= it <= 40
 data Screen { extra_columns: Extra, extra_rows: Extra }
 
 // Each test also tries the smallest.
-fn Screen.size(self) -> (Int, Int) { each((80, 24), (80 + @extra_columns, 24 + @extra_rows)) }
+fn Screen.size(self) -> ScreenSize { each((80, 24), (80 + @extra_columns, 24 + @extra_rows)) }
 
 // A connecting word, and the words of the condition that follows it.
 data Link { word: WordIndex, wording: Picks }
@@ -33,9 +33,8 @@ fn Sentence.written(self, vocabulary: [Str]) -> Text {
 }
 
 // Opens the choosing screen.
-fn choosing(text: Str, size: (Int, Int)) -> Editor {
-  var user = Editor(text)
-  user.session.resize(size)
+fn choosing(text: Str, size: ScreenSize) -> Editor {
+  var user = Editor(text, size)
   _ = user.press("\r")
   user
 }
@@ -65,7 +64,7 @@ fn warning_words(count: Size) -> Text {
   List.filled_by(count, at => "exclu{"d".repeat(at % 10)}{"e".repeat(at / 10)} ").join("")
 }
 
-fn check_reading(text: Str, size: (Int, Int), moves: [u8]) {
+fn check_reading(text: Str, size: ScreenSize, moves: [u8]) {
   var user = choosing(text, size)
   for move in moves {
     var frame = user.press([down, up, end, page_down, "\t"][move % 5])
@@ -125,7 +124,7 @@ fn column_of(line: Str) -> Int { line.replace("\t", " ".repeat(8)).bytes.skip(0,
 data Shown { line: Text, saved: Int, previewed: Int }
 
 // Checks that the preview has each word that Enter saves, unbroken, and each line on a new row.
-fn preview_lines(wording: Str, size: (Int, Int), reading: u16) -> List<Shown> {
+fn preview_lines(wording: Str, size: ScreenSize, reading: u16) -> List<Shown> {
   var user = choosing("{wording}\n{" ".repeat(column_of(wording))}END", size)
   if edit user.app.mode is :choosing(current) {
     current.select(reading % current.found.readings.size)

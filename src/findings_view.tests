@@ -1,10 +1,16 @@
 // These tests draw a sentence and some keys, and judge the screen by its words alone.
 import extra/tui
-import ./editor { Columns, Editor }
+import ./editor { Editor, ScreenSize }
 import ./keyboard { down, end, home, left, page_down, page_up, pasted, right, up }
 import ./reader { bracketed, list_covers, reading_covers }
 import ./samples { Link, Links, chain, every_chain, every_combination, name_index }
 import ./screen { between, example_text, preview_rows, unwrapped }
+
+// The narrowest of these wraps a long reading.
+type Columns = Int where 60 <= it <= 160
+
+// There are enough rows to show any example whole.
+fn tall(columns: Columns) -> ScreenSize { (columns, 40) }
 
 // Returns the words of a reading such as "2. [c0] or [c1]", which has to be the sentence's reading
 // with that number.
@@ -42,11 +48,11 @@ fn check_example(frame: tui.Frame, written: Str) {
 
 fn check_each_screen(links: [Link], columns: Columns) {
   written = chain(links)
-  var user = Editor("We cover {written}.", columns)
-  check_example(user.press(""), written)
+  var user = Editor("We cover {written}.", tall(columns))
+  check_example(user.draw(), written)
   check_example(user.press("\r"), written)
 
-  user = Editor("", columns)
+  user = Editor("", tall(columns))
   check_example(user.press("a" + pasted("We cover {written}.")), written)
 }
 
@@ -62,11 +68,11 @@ test "so does the case for every short sentence" {
 }
 
 test "a case with no false conditions says so" {
-  var user = Editor("[a] unless [b] unless [c]", 80)
-  expect unwrapped(user.press("").text()).contains("True: [a], [c] False: [b] Covered by 1.")
+  var user = Editor("[a] unless [b] unless [c]")
+  expect unwrapped(user.draw().text()).contains("True: [a], [c] False: [b] Covered by 1.")
 
-  user = Editor("[a] unless [a] unless [a]", 80)
-  expect unwrapped(user.press("").text()).contains("True: [a] False: nothing Covered by 1.")
+  user = Editor("[a] unless [a] unless [a]")
+  expect unwrapped(user.draw().text()).contains("True: [a] False: nothing Covered by 1.")
 }
 
 table Key   | bytes: Str {
@@ -88,7 +94,7 @@ fn check_choice(links: [Link], columns: Columns, keys: [Key]) {
   written = chain(links)
   (above, below) = ("[x] or [y].\n\nWe cover", "\n\n[x] or [y] and [z].\n")
   text = "{above} {written}.{below}"
-  var user = Editor(text, columns), hurried = Editor(text, columns)
+  var user = Editor(text, tall(columns)), hurried = Editor(text, tall(columns))
   user.app.selected = 1
   hurried.app.selected = 1
 
@@ -144,7 +150,7 @@ test "so it does far down the longest list of readings" {
 
 test "a word that could reverse the cover is counted, and is pointed out while choosing" {
   var user = Editor("We pay unless [a] or [b].\n\n[a] or [b] and [c]\n\n[d\n\n[e\n\n[f]")
-  expect user.press("").text().contains("1 ambiguous, 2 unchecked, 1 partly checked")
+  expect user.draw().text().contains("1 ambiguous, 2 unchecked, 1 partly checked")
   expect user.press("\r").text().contains("unchecked: “unless”") and user.app.mode is :choosing(_)
 }
 
@@ -169,9 +175,9 @@ table Move         | keys: Str {
 type Moves = List<Move> where it.size <= 8
 
 // The panel that a screen which was just opened would have for the editor's state.
-fn fresh_example(user: Editor, size: (Size, Size)) -> Text {
-  var fresh = Editor { app: user.app, session: ui.Session.new(size) }
-  example_text(fresh.press(""))
+fn fresh_example(user: Editor, size: ScreenSize) -> Text {
+  var fresh = Editor.showing(user.app, size)
+  example_text(fresh.draw())
 }
 
 fn compared(user: Editor) -> List<Size> {
@@ -184,8 +190,7 @@ fn compared(user: Editor) -> List<Size> {
 
 test "each new case is shown from its top, whatever was scrolled before" (moves: Moves) {
   long = " and so on".repeat(8)
-  var user = Editor("[a{long}] or [b] and [c] or [d]\n\n[e{long}] or [f] and [g] or [h]")
-  user.session.resize((60, 20))
+  var user = Editor("[a{long}] or [b] and [c] or [d]\n\n[e{long}] or [f] and [g] or [h]", (60, 20))
   _ = user.press(each("", "\r"))
   for move in moves {
     before = compared(user)

@@ -1,5 +1,5 @@
 // What the editor shows for a sentence that has a condition and its opposite.
-import ./editor { Editor }
+import ./editor { Editor, screen_after }
 import ./findings_view
 import ./keyboard { down, pasted, right }
 import ./model { Draft, with_wordings, wordings }
@@ -9,20 +9,19 @@ import ./screen { between, unwrapped }
 
 const drained = "We cover [flood] or [storm] if ([occupied] or ([not occupied] and [drained]))."
 
-// The screen after the keys are typed, with no borders, padding or wrapping.
-fn screen_after(text: Str, keys: Str = "") -> Text {
-  var user = Editor(text, 120)
-  unwrapped(user.press(keys).text())
+// The words on a screen that has room for the whole example, with no wrapping.
+fn words_shown(text: Str, keys: Str = "") -> Text {
+  unwrapped(screen_after(text, [keys], (120, 40)))
 }
 
 // In the list of clauses, while choosing and while typing.
 fn each_screen(text: Str) -> Text {
   (opened, keys) = each((text, ""), (text, "\r"), ("", "a{pasted(text)}"[..]))
-  screen_after(opened, keys)
+  words_shown(opened, keys)
 }
 
 test "an example has one of two opposites true, and the other false" {
-  expect screen_after(drained).contains("╭ 2 readings ")
+  expect words_shown(drained).contains("╭ 2 readings ")
   expect each_screen(drained).contains(
     "True: [flood], [not occupied] False: [storm], [occupied], [drained] "
       + "Covered by 1. [flood] or ([storm] and ([occupied] or ([not occupied] and [drained]))) "
@@ -46,13 +45,13 @@ test "no other form is an opposite" {
     ("[occupied]", "[not not occupied]"),
     ("[home occupied]", "[home not occupied]"),
   )
-  screen = screen_after("We cover [flood] or [storm] if ({plain} or ({other} and [drained])).")
+  screen = words_shown("We cover [flood] or [storm] if ({plain} or ({other} and [drained])).")
   expect screen.contains("True: [flood] False: [storm], {plain}, {other}, [drained] Covered")
 }
 
 test "the plain condition may be the true one" {
   screen =
-    screen_after("We cover [flood] or [storm] if (([occupied] and [alarmed]) or [not occupied]).")
+    words_shown("We cover [flood] or [storm] if (([occupied] and [alarmed]) or [not occupied]).")
   expect screen.contains("╭ 2 readings ")
   expect screen.contains(
     "True: [flood], [occupied] False: [storm], [alarmed], [not occupied] Covered by 1."
@@ -60,7 +59,7 @@ test "the plain condition may be the true one" {
 }
 
 test "a sentence may have several pairs" {
-  screen = screen_after(
+  screen = words_shown(
     "We cover [flood] or [storm] if (([let] and [not listed]) or ([not let] and [listed]))."
   )
   expect screen.contains("╭ 2 readings ")
@@ -69,14 +68,14 @@ test "a sentence may have several pairs" {
 }
 
 test "a condition may be in two pairs" {
-  screen = screen_after("[flood] or [storm] if ([not not let] and [not let] and [let])")
+  screen = words_shown("[flood] or [storm] if ([not not let] and [not let] and [let])")
   expect screen.contains("True: [flood], [not let] False: [storm], [not not let], [let] Covered")
 }
 
 test "any two readings that are compared have a case that could happen" {
   text = "We cover [theft] if [occupied] or [forced entry] if [not occupied]."
-  expect screen_after(text).contains("╭ 4 readings ")
-  screen = screen_after(text, "\r" + down.repeat(each(0..4)) + right.repeat(each(0..3)))
+  expect words_shown(text).contains("╭ 4 readings ")
+  screen = words_shown(text, "\r" + down.repeat(each(0..4)) + right.repeat(each(0..3)))
   expect screen.contains("True: [theft], [occupied] False: [forced entry], [not occupied] C")
     or screen.contains("True: [forced entry], [not occupied] False: [theft], [occupied] C")
 }
@@ -109,7 +108,7 @@ test "a list gives each of two opposites as it was written" {
 }
 
 test "each mention of an opposite counts toward the limit" {
-  expect screen_after("[let]" + " or [not let]".repeat(8)).contains("It has 9 conditions")
+  expect words_shown("[let]" + " or [not let]".repeat(8)).contains("It has 9 conditions")
 }
 
 // Puts c0 to c7 back in place of the model's wordings, so that the reader can evaluate the text.
@@ -139,7 +138,7 @@ fn check_against_model(links: [Link], keys: Str) {
     .map(reading => possible.map(truths => reading_covers(reading, truths)))
   expect meanings.sorted() == draft.meanings(possible).keys().sorted()
 
-  screen = with_names(screen_after(text, keys))
+  screen = with_names(words_shown(text, keys))
   expect screen.contains("a case where it matters") == (meanings.size > 1)
   if meanings.size == 1 { return }
 

@@ -2,6 +2,8 @@
 import ./analysis { Analysis, analyze }
 import ./sentence
 
+pub const flood = "We cover [flood] or [storm] and [the home is occupied]."
+
 pub fn analyzed(text: Str) -> Analysis {
   analyze(sentence.parse(text) else panic("it has no conditions")) else panic("it's too long")
 }

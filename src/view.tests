@@ -1,32 +1,7 @@
-// A Session runs the view with no terminal.
-import extra/tui
-import ./document { Document }
+import ./editor { Editor, Steps, after, app_after, preview_of, saved_after, screen_after, verdicts }
 import ./keyboard { backspace, down, end, erase_to_line_start, escape, left, right, up }
-import ./screen { preview_rows, readings_panel, unwrapped, words_by_row }
-
-const flood = "We cover [flood] or [storm] and [the home is occupied]."
-
-fn render(edit session: ui.Session, edit app: App) -> tui.Frame {
-  session.render((edit provider) => with ui.View = edit provider { show(edit app) })
-}
-
-// Returns the editor and its screen, with no borders or padding, after each group of keys is typed.
-fn after(text: Str, groups: [Str]) -> (App, Text) {
-  var app = App(Frozen.of(Document(text))), session = ui.Session.new((80, 24))
-  for keys in groups {
-    _ = render(edit session, edit app)
-    session.send_keys(keys)
-  }
-
-  screen = words_by_row(render(edit session, edit app))
-  (app, screen)
-}
-
-fn screen_after(text: Str, groups: [Str] = []) -> Text { after(text, groups).1 }
-
-fn verdicts(text: Str) -> List<Text> {
-  Document(text).clauses.map(listed => findings_view.verdict(listed).text)
-}
+import ./samples { flood }
+import ./screen { readings_panel, unwrapped }
 
 test "the first ambiguous clause is shown with its readings, and a case that separates them" {
   screen = screen_after("Home policy\n\n{flood}")
@@ -81,8 +56,8 @@ test "an exclusion or a proviso is partly checked, before and after it's rewritt
     "We cover [flood] or [storm] only IF the home is occupied.",
   )
   expect verdicts(text) == ["1 reading?"] and screen_after(text).contains("1 partly checked")
-  expect verdicts(after(text, ["\r", "\r"]).0.document.text) == ["list?"]
-  expect after("[a] or [b] and [c]\n\n[d]\n\n{text}", ["n"]).0.selected == 2
+  expect verdicts(saved_after(text, ["\r", "\r"])) == ["list?"]
+  expect app_after("[a] or [b] and [c]\n\n[d]\n\n{text}", ["n"]).selected == 2
 }
 
 test "words that only look like an exclusion or a proviso get no warning" {
@@ -92,7 +67,7 @@ test "words that only look like an exclusion or a proviso get no warning" {
     "We cover exceptional [rain] or [snow] in any other home.",
   )
   expect verdicts(text) == ["1 reading"]
-  expect verdicts(after(text, ["\r", "\r"]).0.document.text) == ["list"]
+  expect verdicts(saved_after(text, ["\r", "\r"])) == ["list"]
 }
 
 const exclusions = """
@@ -112,7 +87,7 @@ test "a lead-in warns on each of its items, and those count as partly checked" {
 }
 
 test "a lead-in still warns once its first item is a list" {
-  saved = after(exclusions, ["\r", "\r"]).0.document.text
+  saved = saved_after(exclusions, ["\r", "\r"])
   list = "1.\n    - at least one of these:\n        - [flood]\n        - [storm]\n"
   expect saved == exclusions.replace("1. [flood] or [storm].", list)
   expect verdicts(saved) == ["list?", "2 readings?", "1 reading?", "1 reading"]
@@ -145,9 +120,9 @@ test "a draft has the warning that it will have below its lead-in" {
 
 test "the arrows move through the clauses, and n goes round those that need attention" {
   text = "[a]\n\n{flood}\n\n[b]\n\n[c"
-  expect after(text, [down]).0.selected == 2
-  expect after(text, ["n"]).0.selected == 3
-  expect after(text, ["nn"]).0.selected == 1
+  expect app_after(text, [down]).selected == 2
+  expect app_after(text, ["n"]).selected == 3
+  expect app_after(text, ["nn"]).selected == 1
 }
 
 test "choosing a reading rewrites the clause, and u brings it back" {
@@ -161,13 +136,13 @@ test "choosing a reading rewrites the clause, and u brings it back" {
         - [the home is occupied]
     """
   expect screen.contains("0 ambiguous") and screen.contains("list We cover:")
-  expect after(flood, ["\r", down, "\r", "u"]).0.document.text == flood
+  expect saved_after(flood, ["\r", down, "\r", "u"]) == flood
 }
 
 test "a heading stays on its own line, and u brings the original back" {
   line_break = each("\n", "\r\n")
   text = "Section 4: Water damage\n{flood}\n".replace("\n", line_break)
-  expect after(text, ["\r", down, "\r"]).0.document.text
+  expect saved_after(text, ["\r", down, "\r"])
     == """
       Section 4: Water damage
       We cover:
@@ -178,15 +153,7 @@ test "a heading stays on its own line, and u brings the original back" {
           - [the home is occupied]
 
       """.replace("\n", line_break)
-  expect after(text, ["\r", down, "\r", "u"]).0.document.text == text
-}
-
-// The lines that the right-hand panel shows for the first reading of a clause.
-fn preview_of(text: Str, index: Size = 0) -> Text {
-  var app = App(Frozen.of(Document(text))), session = ui.Session.new((80, 24))
-  app.selected = index
-  app.start_choosing()
-  preview_rows(render(edit session, edit app)).join("\n").trim_end()
+  expect saved_after(text, ["\r", down, "\r", "u"]) == text
 }
 
 const wrapped = "  4. Terms apply.\n     We cover [fire] or [smoke] up to the\n     limit shown."
@@ -201,14 +168,14 @@ const wrapped_list = """
   """
 
 test "the words around a list keep their lines and indentation, as the preview shows" {
-  saved = after(wrapped, ["\r", "\r"]).0.document.text
+  saved = saved_after(wrapped, ["\r", "\r"])
   expect saved == wrapped_list and verdicts(saved) == ["list"]
   expect preview_of(wrapped) == wrapped_list
 }
 
 test "indentation is kept in the middle of a paragraph too" {
   text = "  3. We pay [a].\n{wrapped}\n  5. We pay [b]."
-  expect after(text, [down, "\r", "\r"]).0.document.text
+  expect saved_after(text, [down, "\r", "\r"])
     == "  3. We pay [a].\n\n{wrapped_list}\n\n  5. We pay [b]."
   expect preview_of(text, 1) == wrapped_list
 }
@@ -216,10 +183,10 @@ test "indentation is kept in the middle of a paragraph too" {
 // Choosing the first reading saves `expected`, which was previewed and is one green list, and u
 // brings the original back.
 fn check_saved(text: Str, expected: Str) {
-  expect after(text, ["\r", "\r"]).0.document.text == expected
+  expect saved_after(text, ["\r", "\r"]) == expected
   expect preview_of(text) == expected.replace("\t", " ".repeat(8))
   expect verdicts(expected) == ["list"]
-  expect after(text, ["\r", "\r", "u"]).0.document.text == text
+  expect saved_after(text, ["\r", "\r", "u"]) == text
 }
 
 test "a list stays inside its item, and the next item stays outside the list" {
@@ -284,7 +251,7 @@ test "words that followed the last condition start as far right as the list" {
 test "a sentence that began in mid-line is measured from the left edge" {
   (label, margin) = each(("", ""), ("2. ", "    "))
   list = "\n- all of these:\n    - [b]\n    - [c]".replace("\n", "\n{margin}")
-  expect after("  1. We pay [a]. {label}We pay [b] and [c].", [down, "\r", "\r"]).0.document.text
+  expect saved_after("  1. We pay [a]. {label}We pay [b] and [c].", [down, "\r", "\r"])
     == "  1. We pay [a].\n\n{label}We pay:{list}"
 }
 
@@ -305,7 +272,7 @@ test "a bullet that holds only the conditions gives way to the list" {
 
 test "the lines around a bullet that gives way keep their spaces and line endings" {
   (above, below) = ("Perils \r\n  - fire, \n", "\n  - theft\r\n")
-  expect after("{above}  - [a] and [b];{below}", ["\r", "\r"]).0.document.text
+  expect saved_after("{above}  - [a] and [b];{below}", ["\r", "\r"])
     == "{above}  - all of these:\r\n      - [a]\r\n      - [b]{below}"
 }
 
@@ -368,11 +335,11 @@ fn check_readings(text: Str, readings: [Str]) {
   screen = unwrapped(screen_after(text))
   for index, reading in readings {
     expect screen.contains("{index + 1}. {reading} ")
-    expect verdicts(after("", ["a{reading}\r"]).0.document.text) == ["1 reading"]
+    expect verdicts(saved_after("", ["a{reading}\r"])) == ["1 reading"]
 
     choose = "\r{down.repeat(index)}\r"
-    expect verdicts(after(text, [choose]).0.document.text) == ["list"]
-    expect after(text, [choose, "u"]).0.document.text == text
+    expect verdicts(saved_after(text, [choose])) == ["list"]
+    expect saved_after(text, [choose, "u"]) == text
   }
 }
 
@@ -489,7 +456,7 @@ test "a far-indented list is previewed further left, and saved where it was" {
                             - [alarmed]
                             - [guarded]
     """
-  expect after(text, ["\r", "\r"]).0.document.text
+  expect saved_after(text, ["\r", "\r"])
     .starts_with("\t\t\t(i) We cover:\n{" ".repeat(28)}- at least one of these:\n")
 }
 
@@ -514,9 +481,8 @@ const frozen_pipes = "We pay if [the home has been empty for more than 60 days] 
 
 // The words in "Which do you mean?", once Enter and then these keys are pressed.
 fn readings_panel_after(text: Str, keys: Str) -> Text {
-  var app = App(Frozen.of(Document(text))), session = ui.Session.new((80, 24))
-  session.send_keys("\r{keys}")
-  readings_panel(render(edit session, edit app))
+  var user = Editor(text)
+  readings_panel(user.press("\r{keys}"))
 }
 
 test "a long reading is marked as cut, and Space shows the rest while it stays selected" {
@@ -525,8 +491,7 @@ test "a long reading is marked as cut, and Space shows the rest while it stays s
 
   expect readings_panel_after(frozen_pipes, " ").contains("[the home is let]))))))")
   expect screen_after(frozen_pipes, ["\r", " "]).contains("Reading 1 of 169")
-  expect after(frozen_pipes, ["\r", " ", "\r"]).0.document.text
-    == after(frozen_pipes, ["\r", "\r"]).0.document.text
+  expect saved_after(frozen_pipes, ["\r", " ", "\r"]) == saved_after(frozen_pipes, ["\r", "\r"])
 }
 
 test "Down shows the next long reading from its start" {
@@ -534,13 +499,13 @@ test "Down shows the next long reading from its start" {
 }
 
 test "Esc leaves the clause as it was" {
-  (app, _) = after(flood, ["\r", down, escape])
+  app = app_after(flood, ["\r", down, escape])
   expect app.document.text == flood and app.mode is :browsing
 }
 
 test "an unchecked clause or a lone condition can't be rewritten" {
   text = each("[a]" + " or [b]".repeat(8), "[a] and not [b]", "We cover [a].")
-  expect after(text, ["\r", "\r"]).0.document.text == text
+  expect saved_after(text, ["\r", "\r"]) == text
 }
 
 expect verdicts("We cover [flood] or [storm]\nPROVIDED THAT [the home is occupied].")
@@ -576,7 +541,7 @@ test "a proviso that can't be read, on the next line, leaves the whole sentence 
   text = "We cover [flood] or [storm]\n"
     + each("SUBJECT TO [the home is occupied].", "(unless [the home is empty]).")
   expect verdicts(text) == ["unchecked"]
-  expect after(text, ["\r"]).0.mode is :browsing and not screen_after(text).contains("choose")
+  expect app_after(text, ["\r"]).mode is :browsing and not screen_after(text).contains("choose")
 }
 
 test "clauses need more than a line break between them, and the advice says so" {
@@ -620,24 +585,24 @@ test "readings appear while a clause is typed, and Enter adds it" {
   expect screen.contains("2 readings") and screen.contains("True: [flood]")
   expect typing.document.text == "Title\n"
 
-  (app, _) = after("Title\n", ["a{flood}\r"])
+  app = app_after("Title\n", ["a{flood}\r"])
   expect app.document.text == "Title\n\n{flood}\n" and app.selected == 1
 }
 
 test "e edits a clause, and Esc discards the edit" {
-  expect after("[a] or [b]\n", ["e and [c]\r"]).0.document.text == "[a] or [b] and [c]\n"
-  expect after("[a] or [b]\n", ["e and [c]", escape]).0.document.text == "[a] or [b]\n"
+  expect saved_after("[a] or [b]\n", ["e and [c]\r"]) == "[a] or [b] and [c]\n"
+  expect saved_after("[a] or [b]\n", ["e and [c]", escape]) == "[a] or [b]\n"
 }
 
 test "Enter finishes a new clause from any panel, and the help line says so" {
   clause = "We cover [flood] or [storm] and [occupied]."
   tabs = "\t".repeat(each(0..=2))
-  expect after("", ["a{clause}", tabs, "\r"]).0.document.text == "{clause}\n"
+  expect saved_after("", ["a{clause}", tabs, "\r"]) == "{clause}\n"
   expect screen_after("", ["a{clause}", tabs]).contains("enter finish escape discard")
 }
 
 test "Enter finishes an edit after Tab" {
-  expect after("We cover [flood].", ["e{backspace} or [storm].", "\t", "\r"]).0.document.text
+  expect saved_after("We cover [flood].", ["e{backspace} or [storm].", "\t", "\r"])
     == "We cover [flood] or [storm]."
 }
 
@@ -648,16 +613,16 @@ test "a list can be edited, and keeps its lines" {
 }
 
 test "a blank or unchanged draft changes nothing" {
-  (app, _) = after(flood, [each("a  \r", "e\r", "e{erase_to_line_start}\r")])
+  app = app_after(flood, [each("a  \r", "e\r", "e{erase_to_line_start}\r")])
   expect app.mode is :browsing and not app.can_undo()
 }
 
 test "spaces at a draft's end are no change, so u takes back the one before" {
-  expect after(flood, ["ex\r", "e \r", "u"]).0.document.text == flood
+  expect saved_after(flood, ["ex\r", "e \r", "u"]) == flood
 }
 
 test "d and Enter delete a clause" {
-  expect after("[a]\n\n[b]\n", [down, "d\r"]).0.document.text == "[a]\n"
+  expect saved_after("[a]\n\n[b]\n", [down, "d\r"]) == "[a]\n"
   expect screen_after("[a]\n\n[b]\n", [down, "d\rd\rd\r"]).contains("Press a to add a clause")
 }
 
@@ -677,23 +642,21 @@ test "d shows all that will go, and a second d doesn't delete it" {
 }
 
 test "Enter deletes the clause that's shown, as one step for u" {
-  expect after(policy, ["d", "\r"]).0.document.text == "4. We cover [burst pipes].\n"
+  expect saved_after(policy, ["d", "\r"]) == "4. We cover [burst pipes].\n"
 
-  (app, _) = after(policy, ["d", "\r", "u"])
+  app = app_after(policy, ["d", "\r", "u"])
   expect app.document.text == policy and not app.can_undo()
 }
 
 test "Esc goes back to the clause that would have been deleted" {
-  (app, _) = after(policy, [down, "d", escape])
+  app = app_after(policy, [down, "d", escape])
   expect app.document.text == policy and not app.can_undo()
   expect app.mode is :browsing and app.selected == 1
 }
 
 test "a clause that's about to be deleted is shown with its indentation" {
-  var app = App(Frozen.of(Document("3. We pay [a].\n{wrapped}")))
-  var session = ui.Session.new((80, 24))
-  session.send_keys("{down}d")
-  screen = render(edit session, edit app).text()
+  var user = Editor("3. We pay [a].\n{wrapped}")
+  screen = user.press("{down}d").text()
   expect wrapped.lines().all(line => screen.contains("│ {line} "))
 }
 
@@ -758,77 +721,55 @@ test "on any size of screen, only Enter deletes, and only what the arrows have s
   presses: [u8; 4],
 ) {
   original = marked_wording(lines)
-  var app = App(Frozen.of(Document(original))), session = ui.Session.new((columns, rows))
-  app.selected = selected % app.document.clauses.size
-  _ = render(edit session, edit app)
-  session.send_keys("d")
+  var user = Editor(original, (columns, rows))
+  user.app.selected = selected % user.app.document.clauses.size
+  _ = user.draw()
 
-  var seen = Set<Char>()
-  for _ in 0..original.size {
-    seen.add_all(marks_in(render(edit session, edit app).text()))
-    session.send_keys(down)
-  }
+  var seen = marks_in(user.press("d").text())
+  for _ in 1..original.size { seen.add_all(marks_in(user.press(down).text())) }
 
-  others = session.active_events().filter(event => event is not :key(:enter | :escape, :plain))
+  others = user.events_that_stay()
   for number in presses {
-    session.send_event(:key(:char(Char(number)), :plain))
-    if not others.is_empty() { session.send_event(others[number % others.size]) }
-    _ = render(edit session, edit app)
+    user.session.send_event(:key(:char(Char(number)), :plain))
+    if not others.is_empty() { user.session.send_event(others[number % others.size]) }
+    _ = user.draw()
   }
 
-  expect app.document.text == original and not app.can_undo()
+  expect user.app.document.text == original and not user.app.can_undo()
 
-  session.send_keys("\r")
-  _ = render(edit session, edit app)
-  lost = marks_in(original).difference(marks_in(app.document.text))
+  _ = user.press("\r")
+  lost = marks_in(original).difference(marks_in(user.app.document.text))
   if columns >= 10 and rows >= 10 { expect not lost.is_empty() }
-  expect lost == seen or app.document.text == original
+  expect lost == seen or user.app.document.text == original
 }
-
-type Step = press(u8) | paste(Text) | paste_clause | resize(u8, u8)
-type Steps = List<Step> where it.size <= 60
 
 test "whatever is done, on any size of screen, undo restores the text" (steps: Steps) {
   original = "Title\r\n\r\n{flood} Or [a] unless [b] or [c] and [a].\r\n\r\n[oops"
-  var app = App(Frozen.of(Document(original))), session = ui.Session.new((80, 24))
-  for step in steps {
-    _ = render(edit session, edit app)
-    events = session.active_events()
-    match step {
-      :press(number) => session.send_event(events[number % events.size])
-      :paste(text) => session.send_event(:paste(text))
-      :paste_clause => session.send_event(:paste(flood))
-      :resize(columns, rows) => session.resize((columns, rows))
-    }
-  }
+  var user = Editor(original)
+  _ = user.draw()
+  for step in steps { user.take_step(step, user.session.active_events()) }
 
-  _ = render(edit session, edit app)
-  while app.can_undo() { app.undo() }
-  expect app.document.text == original
+  while user.app.can_undo() { user.app.undo() }
+  expect user.app.document.text == original
 }
 
 test "whenever the screen says that Enter finishes a draft, it does" (steps: Steps) {
-  var app = App(Frozen.of(Document(flood))), session = ui.Session.new((80, 24))
-  session.send_keys(each("a{flood}", "e"))
+  var user = Editor(flood)
+  _ = user.press(each("a{flood}", "e"))
   for step in steps {
-    _ = render(edit session, edit app)
-    moves = session.active_events().filter(event => event is not :key(:enter | :escape, :plain))
     match step {
-      :press(number) if number % 2 == 0 => session.send_keys("\t")
-      :press(number) => session.send_event(moves[number / 2 % moves.size])
-      :paste(text) => session.send_event(:paste(text))
-      :paste_clause => session.send_event(:paste(flood))
-      :resize(columns, rows) => session.resize((columns, rows))
+      :press(number) if number % 2 == 0 => _ = user.press("\t")
+      :press(number) => user.take_step(:press(number / 2), user.events_that_stay())
+      else => user.take_step(step, [])
     }
   }
 
-  screen = render(edit session, edit app).text()
-  var finished = copy app
+  screen = user.draw().text()
+  var finished = copy user.app
   finished.finish_writing()
 
-  session.send_keys("\r")
-  _ = render(edit session, edit app)
+  _ = user.press("\r")
   if screen.contains("Enter to finish") or screen.contains("enter finish") {
-    expect app.mode is :browsing and app.document.text == finished.document.text
+    expect user.app.mode is :browsing and user.app.document.text == finished.document.text
   }
 }
