@@ -60,3 +60,7 @@ pub const exceptions = [
   "but not", "but not if", "except", "except if", "except when", "except where", "excluding",
   "other than",
 ]
+
+// A clause of several lines, each with its own indentation.
+pub const wrapped =
+  "  4. Terms apply.\n     We cover [fire] or [smoke] up to the\n     limit shown."
