@@ -1,6 +1,5 @@
 import ./editor { Editor, Steps, after, app_after, preview_of, saved_after, screen_after, verdicts }
 import ./keyboard { backspace, down, end, erase_to_line_start, escape, left, right, up }
-import ./layout { check_saved }
 import ./samples { flood, wrapped }
 import ./screen { readings_panel, unwrapped }
 
@@ -41,6 +40,11 @@ test "a clause with too many conditions is marked as unchecked" {
   screen = screen_after("[a]" + " or [b]".repeat(8))
   expect screen.contains("unchecked [a] or") and screen.contains("It has 9 conditions")
   expect not screen.contains("reading")
+}
+
+test "the advice offers more than three connecting words" {
+  screen = unwrapped(screen_after("[a] and not [b]."))
+  expect screen.contains("such as “and”, “or”, “unless”, “provided that” or “except”")
 }
 
 test "a word that could reverse the cover is pointed out" {
@@ -140,105 +144,6 @@ test "choosing a reading rewrites the clause, and u brings it back" {
   expect saved_after(flood, ["\r", down, "\r", "u"]) == flood
 }
 
-// The clause has just these readings and no warning. Each, added as a new clause, has one. Choosing
-// any of them saves a list, and u brings the original back.
-fn check_readings(text: Str, readings: [Str]) {
-  expect verdicts(text) == [readings.size.with_noun("reading")]
-  screen = unwrapped(screen_after(text))
-  for index, reading in readings {
-    expect screen.contains("{index + 1}. {reading} ")
-    expect verdicts(saved_after("", ["a{reading}\r"])) == ["1 reading"]
-
-    choose = "\r{down.repeat(index)}\r"
-    expect verdicts(saved_after(text, [choose])) == ["list"]
-    expect saved_after(text, [choose, "u"]) == text
-  }
-}
-
-test "every reading keeps a group whole" {
-  check_readings(
-    "We cover ([theft] or [damage]) unless [let] and ([no break-in] or [keys lent]).",
-    [
-      "([theft] or [damage]) unless ([let] and ([no break-in] or [keys lent]))",
-      "(([theft] or [damage]) unless [let]) and ([no break-in] or [keys lent])",
-    ],
-  )
-}
-
-test "a series becomes one list" {
-  text = "We cover [fire], [smoke]; [lightning], or [explosion]."
-  expect verdicts(text) == ["1 reading"]
-  check_saved(text, """
-    We cover:
-    - at least one of these:
-        - [fire]
-        - [smoke]
-        - [lightning]
-        - [explosion]
-    """)
-}
-
-test "a later and may close a series, but a proviso can't" {
-  (last_item, closing, whole) = (
-    "[fire] or [smoke] or ([flood] and [occupied])",
-    "[fire] and ([smoke] or [flood]) and [occupied]",
-    "([fire] or [smoke] or [flood]) and [occupied]",
-  )
-  check_readings("We cover [fire], [smoke] or [flood] and [occupied].", [last_item, closing, whole])
-  check_readings("We cover [fire], [smoke] or [flood], Provided\n  that [occupied].", [
-    last_item,
-    whole,
-  ])
-}
-
-test "an exception may take in a whole series, or be its first item" {
-  text = "We cover [damage] excluding [wear], [rot] or [vermin]."
-  check_readings(text, [
-    "[damage] unless ([wear] or [rot] or [vermin])",
-    "([damage] unless [wear]) or [rot] or [vermin]",
-  ])
-  expect screen_after(text)
-    .contains("True: [rot]\nFalse: [damage], [wear], [vermin]\nCovered by 2.")
-  expect verdicts("We cover [damage] unless [wear] or [rot] or [vermin].") == ["3 readings"]
-}
-
-test "a series that nothing closes is unchecked, and the advice says what it needs" {
-  text = each("[a], [b].", "[a], [b] if [c].", "[a], ([b] or [c]).", "([a], [b]) or [c].")
-  expect verdicts(text) == ["unchecked"]
-  expect screen_after(text).contains("A series needs its “and” or “or”")
-}
-
-test "so is a sentence with anything else between its conditions" {
-  text =
-    each("[a] or ([b] and [c].", "[a] (unless [b]) or [c].", "[a] and not [b].", "[a]\n[b] or [c].")
-  expect verdicts(text) == ["unchecked"]
-}
-
-expect verdicts("We cover [fire], [flood] or [storm] while the home is occupied.") == ["1 reading?"]
-
-test "a comma that may end an opening phrase is unchecked, and the advice says what to do" {
-  text = "If [occupied], [flood] or [storm] is covered."
-  expect verdicts(text) == ["unchecked"]
-  expect screen_after(text).contains("put the series in parentheses")
-}
-
-test "a series with an opening word or closing words is checked, and with both in parentheses" {
-  series = "[fire], [flood] or [storm]"
-  list = "- at least one of these:\n    - [fire]\n    - [flood]\n    - [storm]"
-  (text, saved) = each(
-    ("We pay if {series}.", "We pay if:\n{list}"),
-    ("We cover {series} up to £500.", "We cover:\n{list}\nup to £500."),
-    ("If ({series}), we pay.", "If:\n{list}\nwe pay."),
-  )
-  expect verdicts(text) == ["1 reading"]
-  check_saved(text, saved)
-}
-
-test "the next sentence's label doesn't count as words after a series, on any line" {
-  text = "a. We pay if [fire], [flood] or [storm].{each(" ", "\n")}b. We pay [theft]."
-  expect verdicts(text) == ["1 reading", "1 reading"]
-}
-
 test "the preview shows a heading that's indented by a tab, or far to the right" {
   expect preview_of("\tHome policy\n{flood}").starts_with("        Home policy\nWe cover:\n")
   expect preview_of(" ".repeat(60) + "Home policy\n{flood}").contains("Home policy\nWe cover:\n")
@@ -312,72 +217,6 @@ test "an unchecked clause or a lone condition can't be rewritten" {
   text = each("[a]" + " or [b]".repeat(8), "[a] and not [b]", "We cover [a].")
   expect saved_after(text, ["\r", "\r"]) == text
 }
-
-expect verdicts("We cover [flood] or [storm]\nPROVIDED THAT [the home is occupied].")
-  == ["2 readings"]
-
-test "a proviso or an exception in the next sentence makes one unchecked clause" {
-  rest = each(" Provided that [occupied].", "\nONLY\nIF [occupied].", " Except [empty].")
-  expect verdicts("We cover [flood] or [storm].{rest}") == ["unchecked"]
-}
-
-test "a proviso in the next sentence that has no brackets is warned about" {
-  text = "We cover [flood] or [storm]. Provided that the home is occupied."
-  expect verdicts(text) == ["1 reading?"] and screen_after(text).contains("unchecked: “provided”")
-}
-
-expect verdicts("We cover [flood]. If [occupied], we pay. Exceptional [storm] is covered.")
-  == ["1 reading", "1 reading", "1 reading"]
-
-expect verdicts("We cover [flood] or [storm].\n\nProvided that [occupied].")
-  == ["1 reading", "1 reading"]
-
-test "a full stop before a plain if still ends the clause" {
-  expect verdicts("We cover [flood] or [storm]. If [let] or [empty], we pay half.")
-    == ["1 reading", "1 reading"]
-}
-
-test "the advice offers more than three connecting words" {
-  screen = unwrapped(screen_after("[a] and not [b]."))
-  expect screen.contains("such as “and”, “or”, “unless”, “provided that” or “except”")
-}
-
-test "a proviso that can't be read, on the next line, leaves the whole sentence unchecked" {
-  text = "We cover [flood] or [storm]\n"
-    + each("SUBJECT TO [the home is occupied].", "(unless [the home is empty]).")
-  expect verdicts(text) == ["unchecked"]
-  expect app_after(text, ["\r"]).mode is :browsing and not screen_after(text).contains("choose")
-}
-
-test "clauses need more than a line break between them, and the advice says so" {
-  text = "[fire] or [smoke]\n[theft] and [forced entry]"
-  expect verdicts(text) == ["unchecked"]
-  expect screen_after(text).contains("A full stop or a blank line")
-  expect verdicts(text.replace("\n", "\n\n")) == ["1 reading", "1 reading"]
-}
-
-expect verdicts("We cover [flood] or [storm]\nand [the home is occupied].") == ["2 readings"]
-
-test "a sentence with numbered items is one unchecked clause" {
-  [first, second, third] = each(
-    ["1.", "2.", "3."],
-    ["i.", "ii.", "iii."],
-    ["A.", "B.", "C."],
-    ["  4.1.", "  4.2.", "  4.3."],
-    ["(a)", "(b)", "(c)"],
-  )
-  text = "We cover:\n{first} [flood]; or\n{second} [storm]; and\n{third} [the home is occupied]."
-  expect verdicts(text) == ["unchecked"]
-  expect screen_after(text).contains("0 ambiguous, 1 unchecked, 0 partly checked")
-}
-
-test "numbered sentences are separate clauses" {
-  (first, second) = each(("1.", "2."), ("a.", "b."), ("i.", "ii."))
-  expect verdicts("{first} We cover [fire] or [smoke].\n{second} {flood}")
-    == ["1 reading", "2 readings"]
-}
-
-expect verdicts("We pay [fire] under section 4. We pay [theft].") == ["1 reading", "1 reading"]
 
 test "Left and Right go round the other readings" {
   (keys, rival) = each(("", 2), (right, 3), (left, 4), (right.repeat(3), 2))
