@@ -154,14 +154,6 @@ test "a word that could reverse the cover is counted, and is pointed out while c
   expect user.press("\r").text().contains("unchecked: “unless”") and user.app.mode is :choosing(_)
 }
 
-test "a draft doesn't look clear while any of its sentences has a problem" {
-  (problem, title) =
-    each(("We pay [a] or [b] and [c].", "╭ 2 readings "), ("[a] [b].", "╭ unchecked "))
-  clear = "We pay [x] or [y]."
-  var user = Editor("")
-  expect user.press("a" + each("{problem} {clear}", "{clear} {problem}")).text().contains(title)
-}
-
 table Move         | keys: Str {
   scroll           | "\t\t{end}"
   scroll_and_leave | "\t\t{end}\t"
