@@ -1,42 +1,66 @@
-// What can be read while choosing, for drawn wording on screens of 80 by 24 or more.
+// The keys while choosing a reading, and what can be read of a long one. preview.tests has the list
+// beside it, and findings_view.tests has the example below.
 import unicode
 import extra/term_ui as ui
-import ./editor { Editor, ScreenSize }
-import ./keyboard { down, end, page_down, up }
-import ./pages { Pick }
-import ./samples { WordIndex }
-import ./screen { preview_rows }
+import ./editor {
+  Editor, LargeScreen, ScreenSize, after, app_after, saved_after, screen_after, start_choosing,
+}
+import ./keyboard { down, end, escape, left, page_down, right, up }
+import ./samples { WordedSentence, flood }
+import ./screen { readings_panel }
 
-type Extra = Int where 0 <= it <= 40
-data Screen { extra_columns: Extra, extra_rows: Extra }
-
-// Each test also tries the smallest.
-fn Screen.size(self) -> ScreenSize { each((80, 24), (80 + @extra_columns, 24 + @extra_rows)) }
-
-// A connecting word, and the words of the condition that follows it.
-data Link { word: WordIndex, wording: Picks }
-data Sentence { first: Picks, links: Links }
-type Picks = List<u8> where it.size <= 12
-type Links = List<Link> where 1 <= it.size <= 7
-
-fn Sentence.written(self, vocabulary: [Str]) -> Text {
-  conditions = ([@first] + @links.map(link => link.wording)).map(picks => {
-    picks.map(pick => " " + vocabulary[pick % vocabulary.size]).join("")
-  })
-
-  var text = "[c{conditions[0]}]"
-  for at, link in @links {
-    text.add(" {samples.words[link.word]} [c{at}{conditions[at + 1]}]")
-  }
-
-  text
+test "choosing a reading rewrites the clause, and u brings it back" {
+  (app, screen) = after(flood, ["\r", down, "\r"])
+  expect app.document.text == """
+    We cover:
+    - all of these:
+        - at least one of these:
+            - [flood]
+            - [storm]
+        - [the home is occupied]
+    """
+  expect screen.contains("0 ambiguous") and screen.contains("list We cover:")
+  expect saved_after(flood, ["\r", down, "\r", "u"]) == flood
 }
 
-// Opens the choosing screen.
-fn choosing(text: Str, size: ScreenSize) -> Editor {
-  var user = Editor(text, size)
-  _ = user.press("\r")
-  user
+test "Esc leaves the clause as it was" {
+  app = app_after(flood, ["\r", down, escape])
+  expect app.document.text == flood and app.mode is :browsing
+}
+
+test "an unchecked clause or a lone condition can't be rewritten" {
+  text = each("[a]" + " or [b]".repeat(8), "[a] and not [b]", "We cover [a].")
+  expect saved_after(text, ["\r", "\r"]) == text
+}
+
+test "Left and Right go round the other readings" {
+  (keys, rival) = each(("", 2), (right, 3), (left, 4), (right.repeat(3), 2))
+  screen = screen_after("[a] or [b] and [c] or [d]", ["\r", keys])
+  expect screen.contains("by 1. ") and screen.contains("by {rival}. ")
+}
+
+const frozen_pipes = "We pay if [the home has been empty for more than 60 days] "
+  + "or [the heating was turned off in winter] and [the pipes were not drained] "
+  + "unless [a neighbour checked the home each week] or [the water was turned off at the mains] "
+  + "and [we agreed in writing] or [you were in hospital] unless [the home is let]."
+
+// The words in "Which do you mean?", once Enter and then these keys are pressed.
+fn readings_panel_after(text: Str, keys: Str) -> Text {
+  var user = Editor(text)
+  readings_panel(user.press("\r{keys}"))
+}
+
+test "a long reading is marked as cut, and Space shows the rest while it stays selected" {
+  expect readings_panel_after(frozen_pipes, "").ends_with("… cut, part 1 of 2")
+  expect screen_after(frozen_pipes, ["\r"]).contains("space more")
+
+  expect readings_panel_after(frozen_pipes, " ").contains("[the home is let]))))))")
+  expect screen_after(frozen_pipes, ["\r", " "]).contains("Reading 1 of 169")
+  expect saved_after(frozen_pipes, ["\r", " ", "\r"]) == saved_after(frozen_pipes, ["\r", "\r"])
+}
+
+test "Down shows the next long reading from its start" {
+  expect readings_panel_after(frozen_pipes, each("", " ") + down).starts_with("2. [the home has")
 }
 
 // What's visible of a text, however it's wrapped. A control character is drawn as "?".
@@ -65,7 +89,7 @@ fn warning_words(count: Size) -> Text {
 }
 
 fn check_reading(text: Str, size: ScreenSize, moves: [u8]) {
-  var user = choosing(text, size)
+  var user = start_choosing(text, size)
   for move in moves {
     var frame = user.press([down, up, end, page_down, "\t"][move % 5])
     :choosing(current) = copy user.app.mode else panic("it isn't choosing")
@@ -90,9 +114,9 @@ fn check_reading(text: Str, size: ScreenSize, moves: [u8]) {
 }
 
 test "the selected reading is whole or marked as cut, and the help line's key shows all of it" (
-  drawn: Sentence,
+  drawn: WordedSentence,
   warnings: u8,
-  screen: Screen,
+  screen: LargeScreen,
   moves: [u8; 3],
 ) {
   check_reading(warning_words(warnings) + drawn.written(odd_words), screen.size(), moves)
@@ -105,94 +129,4 @@ test "so it is if its words take more rows in a wider panel" {
 
 test "so it is under a warning that could fill the screen" {
   check_reading(warning_words(200) + "[a] or [b] and [c]", (80, 24), [0])
-}
-
-// The rows of the preview, as Down scrolls it to the one that has just `last_word`.
-fn previewed_rows(edit user: Editor, last_word: Str) -> List<Text> {
-  var rows = preview_rows(user.press("\t"))
-  while not rows.any(row => row.trim() == last_word) {
-    rows.push(preview_rows(user.press(down)).last() else panic("it has no rows"))
-    expect rows.size < 1000
-  }
-
-  rows
-}
-
-fn column_of(line: Str) -> Int { line.replace("\t", " ".repeat(8)).bytes.skip(0, " ") }
-
-// A line of the file, and the columns where it starts there and in the preview.
-data Shown { line: Text, saved: Int, previewed: Int }
-
-// Checks that the preview has each word that Enter saves, unbroken, and each line on a new row.
-fn preview_lines(wording: Str, size: ScreenSize, reading: u16) -> List<Shown> {
-  var user = choosing("{wording}\n{" ".repeat(column_of(wording))}END", size)
-  if edit user.app.mode is :choosing(current) {
-    current.select(reading % current.found.readings.size)
-  }
-
-  var rows = previewed_rows(edit user, "END").reversed(), shown = List<Shown>()
-  _ = user.press("\r")
-  for line in user.app.document.text.lines() {
-    previewed = column_of(rows.last() else panic("{line} is missing"))
-    var words = List<Text>()
-    while words.size < line.words().count() and rows.pop() is some(row) {
-      for word in row.words() { words.push(word) }
-    }
-
-    expect words.join(" ") == line.words().list().join(" ")
-    shown.push(Shown { line, saved: column_of(line), previewed })
-  }
-
-  shown
-}
-
-// Lines that are level in the file are level in the preview, and the rest are in the same order.
-fn check_nesting(lines: [Shown]) {
-  for a in lines {
-    expect a.previewed <= a.saved
-    for b in lines { expect (a.saved < b.saved) == (a.previewed < b.previewed) }
-  }
-}
-
-// None is wider than 15 columns, before it gets its bracket.
-const short_words = [
-  "a", "the home", "underinsurances", "well-maintained", "and/or", "洪水と嵐と地震", "(as", "it) /",
-]
-
-type Spaces = Int where 0 <= it <= 120
-data Margin { tabs: Pick, spaces: Spaces }
-data OwnLine { margin: Margin, start: Pick, wording: Picks }
-type OwnLines = List<OwnLine> where it.size <= 6
-
-fn OwnLine.written(self) -> Text {
-  "\t".repeat(@margin.tabs)
-    + " ".repeat(@margin.spaces)
-    + ["", "- ", "(i)\t", "-{" ".repeat(30)}"][@start]
-    + @wording.map(pick => short_words[pick % short_words.size] + " ").join("")
-    + "underinsurances"
-}
-
-test "however a clause is indented, its preview has whole words and the same nesting" (
-  above: OwnLines,
-  lead: OwnLine,
-  drawn: Sentence,
-  below: OwnLines,
-  reading: u16,
-  screen: Screen,
-) {
-  line = "{lead.written()} {drawn.written(short_words)}"
-  lines = above.map(own => own.written()) + [line] + below.map(own => own.written())
-  check_nesting(preview_lines(lines.join("\n"), screen.size(), reading))
-}
-
-const deepest = "[a] or [b] and [c] or [d] and [e] or [f] and [underinsurances] or [h]"
-
-test "so does the deepest list, at every indentation" {
-  check_nesting(preview_lines(" ".repeat(each(0..=90)) + "1. If {deepest}", (80, 24), 0))
-}
-
-test "a list keeps its nesting below more levels than the preview has columns" {
-  steps = List.filled_by(100, column => " ".repeat(column) + "- underinsurances\n").join("")
-  lines = preview_lines(steps + " ".repeat(each(0, 40, 200)) + "If {deepest}", (80, 24), 0)
-  check_nesting(lines.filter(shown => shown.line.has('[') or shown.line.ends_with("these:")))
 }

@@ -85,3 +85,19 @@ pub fn preview_of(text: Str, index: Size = 0) -> Text {
 pub fn verdicts(text: Str) -> List<Text> {
   Document(text).clauses.map(listed => findings_view.verdict(listed).text)
 }
+
+// A screen of 80 by 24 or more.
+pub data LargeScreen { extra_columns: Extra, extra_rows: Extra }
+pub type Extra = Int where 0 <= it <= 40
+
+// Each test also tries the smallest.
+pub fn LargeScreen.size(self) -> ScreenSize {
+  each((80, 24), (80 + @extra_columns, 24 + @extra_rows))
+}
+
+// Opens the choosing screen.
+pub fn start_choosing(text: Str, size: ScreenSize) -> Editor {
+  var user = Editor(text, size)
+  _ = user.press("\r")
+  user
+}

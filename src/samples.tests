@@ -64,3 +64,20 @@ pub const exceptions = [
 // A clause of several lines, each with its own indentation.
 pub const wrapped =
   "  4. Terms apply.\n     We cover [fire] or [smoke] up to the\n     limit shown."
+
+// A sentence whose conditions are drawn from a vocabulary.
+pub data WordedSentence { first: Picks, links: WordedLinks }
+pub data WordedLink { word: WordIndex, wording: Picks }
+pub type Picks = List<u8> where it.size <= 12
+pub type WordedLinks = List<WordedLink> where 1 <= it.size <= 7
+
+pub fn WordedSentence.written(self, vocabulary: [Str]) -> Text {
+  conditions = ([@first] + @links.map(link => link.wording)).map(picks => {
+    picks.map(pick => " " + vocabulary[pick % vocabulary.size]).join("")
+  })
+
+  var text = "[c{conditions[0]}]"
+  for at, link in @links { text.add(" {words[link.word]} [c{at}{conditions[at + 1]}]") }
+
+  text
+}

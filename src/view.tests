@@ -1,7 +1,7 @@
-import ./editor { Editor, Steps, after, app_after, preview_of, saved_after, screen_after, verdicts }
-import ./keyboard { down, end, erase_to_line_start, escape, left, right, up }
+import ./editor { Editor, Steps, after, app_after, saved_after, screen_after, verdicts }
+import ./keyboard { down, end, erase_to_line_start, up }
 import ./samples { flood }
-import ./screen { readings_panel, unwrapped }
+import ./screen { unwrapped }
 
 test "the first ambiguous clause is shown with its readings, and a case that separates them" {
   screen = screen_after("Home policy\n\n{flood}")
@@ -128,100 +128,6 @@ test "the arrows move through the clauses, and n goes round those that need atte
   expect app_after(text, [down]).selected == 2
   expect app_after(text, ["n"]).selected == 3
   expect app_after(text, ["nn"]).selected == 1
-}
-
-test "choosing a reading rewrites the clause, and u brings it back" {
-  (app, screen) = after(flood, ["\r", down, "\r"])
-  expect app.document.text == """
-    We cover:
-    - all of these:
-        - at least one of these:
-            - [flood]
-            - [storm]
-        - [the home is occupied]
-    """
-  expect screen.contains("0 ambiguous") and screen.contains("list We cover:")
-  expect saved_after(flood, ["\r", down, "\r", "u"]) == flood
-}
-
-test "the preview shows a heading that's indented by a tab, or far to the right" {
-  expect preview_of("\tHome policy\n{flood}").starts_with("        Home policy\nWe cover:\n")
-  expect preview_of(" ".repeat(60) + "Home policy\n{flood}").contains("Home policy\nWe cover:\n")
-}
-
-test "a far-indented list is previewed further left, and saved where it was" {
-  text = "\t\t\t(i) We cover [fire] or [smoke] and [occupied] or [let] and [alarmed] or [guarded]."
-  expect preview_of(text) == """
-    (i) We cover:
-        - at least one of these:
-            - [fire]
-            - all of these:
-                - [smoke]
-                - at least one of these:
-                    - [occupied]
-                    - all of these:
-                        - [let]
-                        - at least one of
-                          these:
-                            - [alarmed]
-                            - [guarded]
-    """
-  expect saved_after(text, ["\r", "\r"])
-    .starts_with("\t\t\t(i) We cover:\n{" ".repeat(28)}- at least one of these:\n")
-}
-
-test "no word of a far-indented preview is split" {
-  expect preview_of(" ".repeat(40) + flood) == preview_of(flood)
-}
-
-test "a far-indented list is legible once it's saved too" {
-  screen = screen_after(" ".repeat(70) + flood, ["\r", "\r"])
-  expect screen.contains("- all of these:\n- [storm]\n- [the home is occupied]\n")
-}
-
-test "the deepest list has room for its words" {
-  text = "[a] or [b] and [c] or [d] and [e] or [f] and [subsidence] or [h]"
-  expect screen_after(text, ["\r", "\t", down.repeat(9)]).contains("- [subsidence]")
-}
-
-const frozen_pipes = "We pay if [the home has been empty for more than 60 days] "
-  + "or [the heating was turned off in winter] and [the pipes were not drained] "
-  + "unless [a neighbour checked the home each week] or [the water was turned off at the mains] "
-  + "and [we agreed in writing] or [you were in hospital] unless [the home is let]."
-
-// The words in "Which do you mean?", once Enter and then these keys are pressed.
-fn readings_panel_after(text: Str, keys: Str) -> Text {
-  var user = Editor(text)
-  readings_panel(user.press("\r{keys}"))
-}
-
-test "a long reading is marked as cut, and Space shows the rest while it stays selected" {
-  expect readings_panel_after(frozen_pipes, "").ends_with("… cut, part 1 of 2")
-  expect screen_after(frozen_pipes, ["\r"]).contains("space more")
-
-  expect readings_panel_after(frozen_pipes, " ").contains("[the home is let]))))))")
-  expect screen_after(frozen_pipes, ["\r", " "]).contains("Reading 1 of 169")
-  expect saved_after(frozen_pipes, ["\r", " ", "\r"]) == saved_after(frozen_pipes, ["\r", "\r"])
-}
-
-test "Down shows the next long reading from its start" {
-  expect readings_panel_after(frozen_pipes, each("", " ") + down).starts_with("2. [the home has")
-}
-
-test "Esc leaves the clause as it was" {
-  app = app_after(flood, ["\r", down, escape])
-  expect app.document.text == flood and app.mode is :browsing
-}
-
-test "an unchecked clause or a lone condition can't be rewritten" {
-  text = each("[a]" + " or [b]".repeat(8), "[a] and not [b]", "We cover [a].")
-  expect saved_after(text, ["\r", "\r"]) == text
-}
-
-test "Left and Right go round the other readings" {
-  (keys, rival) = each(("", 2), (right, 3), (left, 4), (right.repeat(3), 2))
-  screen = screen_after("[a] or [b] and [c] or [d]", ["\r", keys])
-  expect screen.contains("by 1. ") and screen.contains("by {rival}. ")
 }
 
 test "whatever is done, on any size of screen, undo restores the text" (steps: Steps) {
