@@ -1,11 +1,60 @@
-// The warnings in drawn files of lead-ins and items, compared with a slow model of the rule.
+// Which clauses a lead-in warns on: first in examples, and then in drawn files, which are compared
+// with a slow model of the rule.
 import unicode
 import ./clause { Clause }
 import ./document { Document }
-import ./editor { Editor }
-import ./keyboard { backspace }
+import ./editor { Editor, after, saved_after, screen_after, verdicts }
+import ./keyboard { backspace, erase_to_line_start, up }
 import ./pages { Pick, endings, margins }
 import ./splitting { clause_spans }
+
+const exclusions = """
+  We do not cover:
+  1. [flood] or [storm].
+  2. [wear] or [rot] and [damp].
+  3. [war].
+
+  We cover [theft].
+  """
+
+test "a lead-in warns on each of its items, and those count as partly checked" {
+  expect verdicts(exclusions) == ["1 reading?", "2 readings?", "1 reading?", "1 reading"]
+  (app, screen) = after(exclusions, ["nn"])
+  expect screen.contains("1 ambiguous, 0 unchecked, 3 partly checked")
+  expect app.selected == 2 and screen.contains("unchecked: “not”.")
+}
+
+test "a lead-in still warns once its first item is a list" {
+  saved = saved_after(exclusions, ["\r", "\r"])
+  list = "1.\n    - at least one of these:\n        - [flood]\n        - [storm]\n"
+  expect saved == exclusions.replace("1. [flood] or [storm].", list)
+  expect verdicts(saved) == ["list?", "2 readings?", "1 reading?", "1 reading"]
+}
+
+test "a lead-in reaches across blank lines, and its warnings follow an edit and an undo" {
+  text = "We do not cover:\n\n- [flood] or [storm].\n\n- [wear] or [rot]."
+  expect verdicts(text) == ["no brackets", "1 reading?", "1 reading?"]
+
+  reword = "{up}e{erase_to_line_start}We cover:\r"
+  expect screen_after(text, [reword])
+    .contains("1 reading - [flood] or [storm].\n1 reading - [wear]")
+  expect screen_after(text, [reword, "u"])
+    .contains("1 reading? - [flood] or [storm].\n1 reading? - [wear]")
+}
+
+test "a lead-in reaches the items inside its own, but none that's further left" {
+  expect verdicts("1. We do not\ncover:\n   (a) [flood].\n   (b) [storm].\n2. We cover [theft].")
+    == ["1 reading?", "1 reading?", "1 reading"]
+  expect verdicts("We do not cover:\n1. Damage by:\n   (a) [wear].\n   (b) [rot].\n2. [war].")
+    == ["1 reading?", "1 reading?", "1 reading?"]
+}
+
+test "a draft has the warning that it will have below its lead-in" {
+  text = "We do not cover:\n1. [flood].\n2. [wear]."
+  screen = screen_after(text, [each("ne", "a3. [war].")])
+  expect screen.contains("╭ 1 reading? ") and screen.contains("unchecked: “not”.")
+  expect screen_after(text, ["aWe cover [theft]."]).contains("╭ 1 reading ")
+}
 
 const bullets_and_labels = ["-", "•", "2.", "(a)", "iv."]
 

@@ -1,5 +1,6 @@
-import ./editor { Editor, Steps, after, app_after, saved_after, screen_after, verdicts }
-import ./keyboard { down, end, erase_to_line_start, up }
+// The list of clauses, and what is shown of the selected one.
+import ./editor { Editor, Steps, app_after, saved_after, screen_after, verdicts }
+import ./keyboard { down, end }
 import ./samples { flood }
 import ./screen { unwrapped }
 
@@ -73,54 +74,6 @@ test "words that only look like an exclusion or a proviso get no warning" {
   )
   expect verdicts(text) == ["1 reading"]
   expect verdicts(saved_after(text, ["\r", "\r"])) == ["list"]
-}
-
-const exclusions = """
-  We do not cover:
-  1. [flood] or [storm].
-  2. [wear] or [rot] and [damp].
-  3. [war].
-
-  We cover [theft].
-  """
-
-test "a lead-in warns on each of its items, and those count as partly checked" {
-  expect verdicts(exclusions) == ["1 reading?", "2 readings?", "1 reading?", "1 reading"]
-  (app, screen) = after(exclusions, ["nn"])
-  expect screen.contains("1 ambiguous, 0 unchecked, 3 partly checked")
-  expect app.selected == 2 and screen.contains("unchecked: “not”.")
-}
-
-test "a lead-in still warns once its first item is a list" {
-  saved = saved_after(exclusions, ["\r", "\r"])
-  list = "1.\n    - at least one of these:\n        - [flood]\n        - [storm]\n"
-  expect saved == exclusions.replace("1. [flood] or [storm].", list)
-  expect verdicts(saved) == ["list?", "2 readings?", "1 reading?", "1 reading"]
-}
-
-test "a lead-in reaches across blank lines, and its warnings follow an edit and an undo" {
-  text = "We do not cover:\n\n- [flood] or [storm].\n\n- [wear] or [rot]."
-  expect verdicts(text) == ["no brackets", "1 reading?", "1 reading?"]
-
-  reword = "{up}e{erase_to_line_start}We cover:\r"
-  expect screen_after(text, [reword])
-    .contains("1 reading - [flood] or [storm].\n1 reading - [wear]")
-  expect screen_after(text, [reword, "u"])
-    .contains("1 reading? - [flood] or [storm].\n1 reading? - [wear]")
-}
-
-test "a lead-in reaches the items inside its own, but none that's further left" {
-  expect verdicts("1. We do not\ncover:\n   (a) [flood].\n   (b) [storm].\n2. We cover [theft].")
-    == ["1 reading?", "1 reading?", "1 reading"]
-  expect verdicts("We do not cover:\n1. Damage by:\n   (a) [wear].\n   (b) [rot].\n2. [war].")
-    == ["1 reading?", "1 reading?", "1 reading?"]
-}
-
-test "a draft has the warning that it will have below its lead-in" {
-  text = "We do not cover:\n1. [flood].\n2. [wear]."
-  screen = screen_after(text, [each("ne", "a3. [war].")])
-  expect screen.contains("╭ 1 reading? ") and screen.contains("unchecked: “not”.")
-  expect screen_after(text, ["aWe cover [theft]."]).contains("╭ 1 reading ")
 }
 
 test "the arrows move through the clauses, and n goes round those that need attention" {
