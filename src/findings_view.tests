@@ -1,10 +1,11 @@
 // These tests draw a sentence and some keys, and judge the screen by its words alone.
 import extra/tui
 import ./editor { Editor, ScreenSize }
+import ./example_check { check_example, compared_readings, names_in }
 import ./keyboard { down, end, home, left, page_down, page_up, pasted, right, up }
 import ./reader { bracketed, list_covers, reading_covers }
-import ./samples { Link, Links, chain, every_chain, every_combination, name_index }
-import ./screen { between, example_text, preview_rows, unwrapped }
+import ./samples { Link, Links, chain, every_chain, every_combination }
+import ./screen { example_text, preview_rows, unwrapped }
 
 // The narrowest of these wraps a long reading.
 type Columns = Int where 60 <= it <= 160
@@ -22,38 +23,23 @@ fn reading_in(numbered: Str, written: Str) -> Str {
   words
 }
 
-fn names_in(conditions: Str) -> List<Int> { bracketed(conditions).map(name => name_index(name)) }
-
-fn check_example(frame: tui.Frame, written: Str) {
+fn check_screen(frame: tui.Frame, written: Str) {
   screen = unwrapped(frame.text())
   expect screen.contains("A case where it matters") == (samples.analyzed(written).readings.size > 1)
   if not screen.contains("A case where it matters") { return }
 
-  // Each of the sentence's conditions is given once, as true or as false.
-  true_names = names_in(between(screen, "True: ", " False: "))
-  false_names = names_in(between(screen, " False: ", " Covered by "))
-  expect (true_names + false_names).sorted() == Set.of(names_in(written)).keys().sorted()
-
-  covering = reading_in(between(screen, " Covered by ", " Excluded by "), written)
-  excluding = reading_in(between(screen, " Excluded by ", " ╰"), written)
-  shown = List.filled_by(8, name => true_names.has(name))
-  expect reading_covers(covering, shown) and not reading_covers(excluding, shown)
-
-  for truths in every_combination(8) {
-    if truths.count(is_true => is_true) < true_names.size {
-      expect reading_covers(covering, truths) == reading_covers(excluding, truths)
-    }
-  }
+  check_example(screen, names_in(written), every_combination(8))
+  for numbered in compared_readings(screen) { _ = reading_in(numbered, written) }
 }
 
 fn check_each_screen(links: [Link], columns: Columns) {
   written = chain(links)
   var user = Editor("We cover {written}.", tall(columns))
-  check_example(user.draw(), written)
-  check_example(user.press("\r"), written)
+  check_screen(user.draw(), written)
+  check_screen(user.press("\r"), written)
 
   user = Editor("", tall(columns))
-  check_example(user.press("a" + pasted("We cover {written}.")), written)
+  check_screen(user.press("a" + pasted("We cover {written}.")), written)
 }
 
 test "the case on each screen separates its two readings, with the fewest true conditions" (
@@ -101,7 +87,7 @@ fn check_choice(links: [Link], columns: Columns, keys: [Key]) {
   var frame = user.press("\r")
   for key in keys {
     frame = user.press(key.bytes)
-    check_example(frame, written)
+    check_screen(frame, written)
   }
 
   // The example, if there is one, is about the highlighted reading.

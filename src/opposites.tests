@@ -1,11 +1,12 @@
 // What the editor shows for a sentence that has a condition and its opposite.
 import ./editor { Editor, screen_after }
+import ./example_check { check_example }
 import ./findings_view
 import ./keyboard { down, pasted, right }
 import ./model { Draft, with_wordings, wordings }
-import ./reader { bracketed, reading_covers }
+import ./reader { reading_covers }
 import ./samples { Link, Links, analyzed, every_chain }
-import ./screen { between, unwrapped }
+import ./screen { unwrapped }
 
 const drained = "We cover [flood] or [storm] if ([occupied] or ([not occupied] and [drained]))."
 
@@ -113,13 +114,14 @@ test "each mention of an opposite counts toward the limit" {
 
 // Puts c0 to c7 back in place of the model's wordings, so that the reader can evaluate the text.
 fn with_names(text: Str) -> Text {
-  var named = text.lower_ascii()
-  for name, wording in wordings { named = named.replace("[{wording}]", "[c{name}]") }
-  named
-}
+  var named = copy text
+  for name, wording in wordings {
+    for spelled in [copy wording, wording.upper_ascii()] {
+      named = named.replace("[{spelled}]", "[c{name}]")
+    }
+  }
 
-fn names_in(conditions: Str) -> List<Int> {
-  bracketed(conditions).map(name => samples.name_index(name))
+  named
 }
 
 // The sentence has each of the model's meanings once, and `keys` lead to a case that could happen.
@@ -139,24 +141,8 @@ fn check_against_model(links: [Link], keys: Str) {
   expect meanings.sorted() == draft.meanings(possible).keys().sorted()
 
   screen = with_names(words_shown(text, keys))
-  expect screen.contains("a case where it matters") == (meanings.size > 1)
-  if meanings.size == 1 { return }
-
-  true_names = names_in(between(screen, "true: ", " false: "))
-  false_names = names_in(between(screen, " false: ", " covered by "))
-  expect (true_names + false_names).sorted() == Set.of(draft.names).keys().sorted()
-
-  covering = between(screen.cut_text(" covered by ").1 else "", ". ", " excluded by ")
-  excluding = between(screen.cut_text(" excluded by ").1 else "", ". ", " ╰")
-  shown = List.filled_by(wordings.size, name => true_names.has(name))
-  expect possible.has(shown)
-  expect reading_covers(covering, shown) and not reading_covers(excluding, shown)
-
-  for truths in possible {
-    if truths.count(is_true => is_true) < true_names.size {
-      expect reading_covers(covering, truths) == reading_covers(excluding, truths)
-    }
-  }
+  expect screen.contains("A case where it matters") == (meanings.size > 1)
+  if meanings.size > 1 { check_example(screen, draft.names, possible) }
 }
 
 type Arrows = List<Bool> where it.size <= 6
