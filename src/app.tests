@@ -1,12 +1,11 @@
-type Pick = Int where 0 <= it < 4
+import ./pages { Pick, endings, line_break_of, margin_widths, margins }
+
 data Line { indentation: Pick, words: Pick, ending: Pick }
 
-fn Line.margin(self) -> Str { ["", "  ", "\t", "\u{a0} "][@indentation] }
-fn Line.width(self) -> Int { [0, 2, 8, 2][@indentation] }
+fn Line.margin(self) -> Str { margins[@indentation] }
+fn Line.width(self) -> Int { margin_widths[@indentation] }
 
-fn Line.holding(self, words: Str) -> Text {
-  "{@margin()}{words}" + ["\n", "\r\n", "  \n", " \r\n"][@ending]
-}
+fn Line.holding(self, words: Str) -> Text { "{@margin()}{words}" + endings[@ending] }
 
 fn written(lines: [Line]) -> Text {
   wordings = ["Section 4:  Water", "Up to the limit;", "- see the note,", "É"]
@@ -41,7 +40,7 @@ test "a rewrite keeps every byte of the lines above and below the conditions" (l
   margin = " ".repeat(max(layout.conditions.width(), next.width()))
 
   // The line break after the conditions is next to the list, and may be of either kind.
-  line_break = if text.contains("\r\n") { "\r\n" } else { "\n" }
+  line_break = line_break_of(text)
   list =
     "We cover:\n- at least one of these:\n    - [a]\n    - [b]".replace("\n", line_break + margin)
   (saved_above, some(rest)) = app.document.text.cut_text(list) else panic("the list is missing")

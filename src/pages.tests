@@ -2,7 +2,13 @@
 
 pub type Pick = Int where 0 <= it < 4
 pub const margins = ["", "  ", "\t", "\u{a0} "]
+pub const margin_widths = [0, 2, 8, 2]
 pub const endings = ["\n", "\r\n", "  \n", " \r\n"]
+
+// The ending that a new line should get in this file.
+pub fn line_break_of(text: Str) -> Str {
+  if text.contains("\r\n") { "\r\n" } else { "\n" }
+}
 
 pub data BlankLine { margin: Pick, ending: Pick }
 pub data Wording { words: Pick, space_after: Pick }

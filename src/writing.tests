@@ -5,11 +5,7 @@ import ./editor { Editor }
 import ./keyboard {
   backspace, delete, down, erase_to_line_end, erase_to_line_start, left, right, to_line_start, up,
 }
-import ./pages { Page, Pick, endings, margins }
-
-fn line_break_of(text: Str) -> Str {
-  if text.contains("\r\n") { "\r\n" } else { "\n" }
-}
+import ./pages { Page, Pick, endings, line_break_of, margins }
 
 fn wordings_in(text: Str) -> List<Text> { Document(text).clauses.map(listed => listed.text) }
 
