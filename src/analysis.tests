@@ -67,7 +67,9 @@ test "every short sentence has each of the model's meanings once" {
   for links in every_chain(each(0..=4)) { check_against_model(links) }
 }
 
-test "so does a long one, or one with repeats" (links: Links) { check_against_model(links) }
+test "a long sentence, or one with repeats, has each of the model's meanings once" (links: Links) {
+  check_against_model(links)
+}
 
 fn every_wording(size: Size) -> List<List<Text>> {
   if size == 0 { return [[]] }
@@ -80,11 +82,11 @@ fn distinct_draft(take joiners: List<Text>) -> Draft {
   Draft { names, joiners, capitals: List.filled(names.size, false) }
 }
 
-test "so does every short sentence with series and provisos" {
+test "every short sentence with series and provisos has each of the model's meanings once" {
   for joiners in every_wording(each(1..=4)) { check_draft(distinct_draft(joiners)) }
 }
 
-test "so does every sentence of four conditions, with any groups" {
+test "every sentence of four conditions, with any groups, has each of the model's meanings once" {
   inner: List<Group> = [(0, 1), (1, 2), (2, 3), (0, 2), (1, 3)]
   (one, other) = (each(inner), each(inner))
   for joiners in every_wording(3) {
@@ -110,7 +112,10 @@ fn Step.joiner(self) -> Str {
   }
 }
 
-test "so does a long sentence with series, provisos and groups" (steps: Steps, places: Places) {
+test "a long sentence with series, provisos and groups has each of the model's meanings once" (
+  steps: Steps,
+  places: Places,
+) {
   var draft = distinct_draft(steps.map(step => step.joiner()))
   if each(false, true) { draft.names = [0] + steps.map(step => step.name) }
   for (a, b) in places {
@@ -121,7 +126,7 @@ test "so does a long sentence with series, provisos and groups" (steps: Steps, p
   check_draft(draft)
 }
 
-test "so does the longest one, with series inside series" {
+test "the longest sentence, with series inside series, has each of the model's meanings once" {
   joiners = each(", , , or and or and", ", or , and , or and", "unless , , or if , and")
   check_draft(distinct_draft(joiners.words().map(word => copy word)))
 }

@@ -122,11 +122,11 @@ test "the selected reading is whole or marked as cut, and the help line's key sh
   check_reading(warning_words(warnings) + drawn.written(odd_words), screen.size(), moves)
 }
 
-test "so it is if its words take more rows in a wider panel" {
+test "all of a reading can be read, even if its words take more rows in a wider panel" {
   line = " \u{2028} {"x".repeat(52)} a"
   check_reading("[a] and [b{line.repeat(each(5..=8))}]", (each(115..=123), 24), [0])
 }
 
-test "so it is under a warning that could fill the screen" {
+test "all of a reading can be read under a warning that could fill the screen" {
   check_reading(warning_words(200) + "[a] or [b] and [c]", (80, 24), [0])
 }

@@ -83,7 +83,7 @@ test "exclusions warn on either side and provisos after, however they're wrapped
   expect found.loose_words == Set.of(expected.map(words => copy words)).keys()
 }
 
-test "each of them is reported alone" {
+test "each warning word is reported when it's the only one, on just the sides where it warns" {
   words = each(exclusions[..] + provisos[..])
   conditions = each("[a] or [b]", list)
   expect Clause("{conditions}\n({words} x)").loose_words == [words]

@@ -49,7 +49,7 @@ test "the case on each screen separates its two readings, with the fewest true c
   check_each_screen(links, columns)
 }
 
-test "so does the case for every short sentence" {
+test "the case for every short sentence separates its readings, with the fewest true conditions" {
   for links in every_chain(each(2..=3)) { check_each_screen(links, 80) }
 }
 
@@ -121,7 +121,7 @@ test "Enter saves the reading that's highlighted" (links: Joined, columns: Colum
   check_choice(links, columns, keys)
 }
 
-test "so it does for each reading of each short sentence" {
+test "Enter saves each reading of each short sentence, when it's highlighted" {
   for links in every_chain(each(1..=3)) {
     for steps in 0..samples.analyzed(chain(links)).readings.size {
       check_choice(links, 80, List.filled(steps, Key.down))
@@ -129,7 +129,7 @@ test "so it does for each reading of each short sentence" {
   }
 }
 
-test "so it does far down the longest list of readings" {
+test "Enter saves the highlighted reading, far down the longest list of readings" {
   links = List.filled_by(7, at => Link { word: 2, name: at + 1 })
   check_choice(links, 80, each([Key.end, :up], [Key.page_down, :page_down, :left, :tab, :down]))
 }

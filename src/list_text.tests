@@ -100,7 +100,10 @@ test "the text has the meaning and the conditions of each reading of each short 
   }
 }
 
-test "so does that of a long sentence, or one with repeats" (links: Links, choice: u16) {
+test "a list has its reading's meaning and conditions, in a long sentence or one with repeats" (
+  links: Links,
+  choice: u16,
+) {
   found = analyzed(chain(links))
   check_rewrite(found, found.readings[choice % found.readings.size], 8, chain(links))
 }

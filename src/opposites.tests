@@ -152,14 +152,14 @@ test "readings and examples go by the cases that could happen" (links: Links, ar
   check_against_model(links, if arrows.is_empty() { "" } else { "\r{moves}" })
 }
 
-test "so they do in every sentence of three conditions that starts with [let]" {
+test "only cases that could happen count, in each sentence of three conditions that starts [let]" {
   names = [each(0..5), each(0..5)]
   for links in every_chain(2) {
     check_against_model(List.filled_by(2, at => Link { ..links[at], name: names[at] }), "")
   }
 }
 
-test "so they do in the longest sentence" {
+test "only cases that could happen count, in the longest sentence" {
   word = each(0..3)
   check_against_model(List.filled_by(7, at => Link { word: (word + at) % 3, name: at + 1 }), "")
 }

@@ -127,7 +127,7 @@ test "however a clause is indented, its preview has whole words and the same nes
 
 const deepest = "[a] or [b] and [c] or [d] and [e] or [f] and [underinsurances] or [h]"
 
-test "so does the deepest list, at every indentation" {
+test "the deepest list's preview has whole words and the same nesting, at every indentation" {
   check_nesting(preview_lines(" ".repeat(each(0..=90)) + "1. If {deepest}", (80, 24), 0))
 }
 

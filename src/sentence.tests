@@ -39,7 +39,7 @@ test "only one connecting word, or one comma, may stand between conditions" {
   expect parse("[a]{between}[b]") fails :not_joined("a")
 }
 
-test "nor may part of one, two of them, or another word that warns" {
+test "part of a connecting word, two of them, or another word that warns joins no conditions" {
   between = each(
     "but",
     "only",

@@ -73,7 +73,7 @@ test "a series that nothing closes is unchecked, and the advice says what it nee
   expect screen_after(text).contains("A series needs its “and” or “or”")
 }
 
-test "so is a sentence with anything else between its conditions" {
+test "a stray parenthesis, two words or no word between conditions leaves a sentence unchecked" {
   text =
     each("[a] or ([b] and [c].", "[a] (unless [b]) or [c].", "[a] and not [b].", "[a]\n[b] or [c].")
   expect verdicts(text) == ["unchecked"]

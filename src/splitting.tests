@@ -62,7 +62,10 @@ test "each connecting word but a plain if, when, where or while continues a sent
   check_next_sentence(phrase.words().list(), each(spaces), each(false, true))
 }
 
-test "nothing else does, even if it has the same words or letters" (picks: [u8; 3], space: u8) {
+test "only a connecting word continues a sentence, and not others with its words or letters" (
+  picks: [u8; 3],
+  space: u8,
+) {
   phrases = samples.provisos[..] + samples.exceptions[..] + ["exceptional orange iffy nothing ask"]
   words = phrases.flat_map(phrase => phrase.words().list())
   for first in words {

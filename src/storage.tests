@@ -46,7 +46,7 @@ test "once the disk has recovered, a failed save isn't taken for someone else's 
   expect file.failure is none and io.read_text("policy.txt") == "[newest]"
 }
 
-test "nor is one that replaced the file, if the file couldn't be read just afterwards" {
+test "a save that replaced the file isn't taken for someone else's, even after a failed read" {
   io.save("policy.txt", "[old]")
   opened = Storage.open("policy.txt")
   faults = "error(Disk.close, 1, failed(other)), lost_request(Fs.read, 3)"
@@ -64,7 +64,7 @@ test "someone else's change after a failed save isn't overwritten" {
   expect file.failure?.reason == :changed and io.read_text("policy.txt") == "[theirs]"
 }
 
-test "nor is one that puts back wording which once failed to save" {
+test "someone else's change isn't overwritten, even if it's wording that once failed to save" {
   Fs.free_bytes = 0
   var file = updated(Storage.open("policy.txt"), "[a]")
   Fs.free_bytes = 1 << 20

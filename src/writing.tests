@@ -259,7 +259,7 @@ test "u takes back one change at a time, and goes to where it was made" (changes
   check_undo(changes)
 }
 
-test "so it does after one change of each kind" {
+test "u takes back one change at a time, after one change of each kind" {
   check_undo(
     [:move_down, :edit_it, :move_down, :rewrite, :add, :delete] + List.filled(5, Change.undo)
   )
