@@ -22,6 +22,12 @@ expect verdicts("We cover [flood]. If [occupied], we pay. Exceptional [storm] is
 expect verdicts("We cover [flood] or [storm].\n\nProvided that [occupied].")
   == ["1 reading", "1 reading"]
 
+test "a proviso after a label starts a new clause, unless the label is in lower case" {
+  expect verdicts("1. We cover [flood].\n2. Provided that [occupied].")
+    == ["1 reading", "1 reading"]
+  expect verdicts("a. We cover [flood].\nb. Provided that [occupied].") == ["unchecked"]
+}
+
 test "a full stop before a plain if still ends the clause" {
   expect verdicts("We cover [flood] or [storm]. If [let] or [empty], we pay half.")
     == ["1 reading", "1 reading"]

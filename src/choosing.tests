@@ -23,6 +23,26 @@ test "choosing a reading rewrites the clause, and u brings it back" {
   expect saved_after(flood, ["\r", down, "\r", "u"]) == flood
 }
 
+const home_policy: [u8] = embed "../examples/home.txt"
+
+test "README.md's example runs as shown, and leaves every other line as it was" {
+  text = home_policy.utf8() else panic("it isn't UTF-8")
+  (app, screen) = after(text, [])
+  expect screen.contains("3 ambiguous, 1 unchecked, 1 partly checked")
+  expect app.selected_clause()?.text == "1. {flood}"
+  expect saved_after(text, ["\r", down, "\r"]) == text.replace(
+    "1. {flood}",
+    """
+      1. We cover:
+          - all of these:
+              - at least one of these:
+                  - [flood]
+                  - [storm]
+              - [the home is occupied]
+      """,
+  )
+}
+
 test "Esc leaves the clause as it was" {
   app = app_after(flood, ["\r", down, escape])
   expect app.document.text == flood and app.mode is :browsing
@@ -31,6 +51,18 @@ test "Esc leaves the clause as it was" {
 test "an unchecked clause or a lone condition can't be rewritten" {
   text = each("[a]" + " or [b]".repeat(8), "[a] and not [b]", "We cover [a].")
   expect saved_after(text, ["\r", "\r"]) == text
+}
+
+test "moving onto the reading that's compared with swaps the two" {
+  (keys, selected, compared) = each(
+    ("", 1, [1, 2]),
+    (right, 1, [1, 3]),
+    ("{right}{down}"[..], 2, [2, 3]),
+    ("{right}{down}{down}"[..], 3, [2, 3]),
+  )
+  screen = screen_after("[a] or [b] and [c] or [d]", ["\r", keys])
+  expect screen.contains("Reading {selected} of 4")
+  for number in compared { expect screen.contains("by {number}. ") }
 }
 
 test "Left and Right go round the other readings" {

@@ -49,6 +49,24 @@ test "a lead-in reaches the items inside its own, but none that's further left" 
     == ["1 reading?", "1 reading?", "1 reading?"]
 }
 
+test "a lead-in needs a colon at its line's end, and a bullet or a label below it" {
+  text = each(
+    "We do not cover:\n1) [wear].\n2) [rot].",
+    "Exclusions\n1. [wear].\n2. [rot].",
+    "We do not cover: 1. [wear].\n2. [rot].",
+  )
+  expect verdicts(text) == ["1 reading?", "1 reading"]
+}
+
+test "a rewrite that leaves a sentence starting a paragraph ends a lead-in's reach, until u" {
+  text = "We do not cover:\n1. [wear] or [rot]. See note 4.\n2. [war]."
+  expect verdicts(text) == ["1 reading?", "1 reading?"]
+  expect screen_after(text, ["\r", "\r"]).contains("list? We do not cover:")
+  expect screen_after(text, ["\r", "\r"]).contains("1 reading See note 4. 2. [war].")
+  expect verdicts(saved_after(text, ["\r", "\r"])) == ["list?", "1 reading"]
+  expect screen_after(text, ["\r", "\r", "u"]).contains("1 reading? See note 4. 2. [war].")
+}
+
 test "a draft has the warning that it will have below its lead-in" {
   text = "We do not cover:\n1. [flood].\n2. [wear]."
   screen = screen_after(text, [each("ne", "a3. [war].")])

@@ -5,7 +5,7 @@ import ./editor {
 import ./keyboard { down }
 import ./pages { Pick }
 import ./samples { Picks, WordedSentence, flood }
-import ./screen { preview_rows }
+import ./screen { between, preview_rows }
 
 test "the preview shows a heading that's indented by a tab, or far to the right" {
   expect preview_of("\tHome policy\n{flood}").starts_with("        Home policy\nWe cover:\n")
@@ -40,6 +40,16 @@ test "no word of a far-indented preview is split" {
 test "a far-indented list is legible once it's saved too" {
   screen = screen_after(" ".repeat(70) + flood, ["\r", "\r"])
   expect screen.contains("- all of these:\n- [storm]\n- [the home is occupied]\n")
+}
+
+test "a long heading wraps within its indentation in the preview, but not once it's saved" {
+  text = "  Heading words {"lorem ipsum ".repeat(9)}\n  We cover [a] or [b]."
+  previewed = preview_of(text).lines().filter(row => row.contains("lorem") or row.contains("ipsum"))
+  expect previewed.size > 1 and previewed.all(row => column_of(row) == 2)
+
+  var user = Editor(text)
+  panel = between(user.press("\r\r").text(), "╭ list ", "╰").replace("│ ", "").lines()[1..]
+  expect panel[0].starts_with("  Heading words lorem") and panel[1].starts_with("lorem ipsum")
 }
 
 test "the deepest list has room for its words" {

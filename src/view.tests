@@ -2,7 +2,7 @@
 import ./editor { Editor, Steps, app_after, saved_after, screen_after, verdicts }
 import ./keyboard { down, end }
 import ./samples { flood }
-import ./screen { unwrapped }
+import ./screen { between, unwrapped }
 
 test "the first ambiguous clause is shown with its readings, and a case that separates them" {
   screen = screen_after("Home policy\n\n{flood}")
@@ -41,6 +41,27 @@ test "a clause with too many conditions is marked as unchecked" {
   screen = screen_after("[a]" + " or [b]".repeat(8))
   expect screen.contains("unchecked [a] or") and screen.contains("It has 9 conditions")
   expect not screen.contains("reading")
+}
+
+test "an unchecked clause's panel gives the advice, and then the wording" {
+  (text, advice) = each(
+    ("We cover [flood] or [storm.", "A [ has no ] to close it."),
+    ("We cover flood] or [storm].", "A ] has no [ to open it."),
+    ("We cover [flood] or [ ].", "A pair of brackets is empty."),
+    (
+      "We cover [flood] or ([storm] and [occupied].",
+      "A parenthesis between the conditions makes no group.",
+    ),
+  )
+  panel = between(screen_after(text), "╭ unchecked ", "╰").trim().lines()[1..]
+  expect panel[0].starts_with(advice) and panel.last() == text
+}
+
+test "the advice is about what can't be read, then too many conditions, and then a series" {
+  (ending, advice) =
+    each(("[b].", "It has 9 conditions"), ("[b] and not [c].", "Join [b] to the next condition"))
+  screen = screen_after("[a], ".repeat(8) + ending)
+  expect screen.contains("╮\n{advice}") and not screen.contains("A series needs")
 }
 
 test "the advice offers more than three connecting words" {
