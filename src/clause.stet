@@ -2,6 +2,7 @@
 import unicode
 import ./analysis { Analysis, analyze }
 import ./grouping { has_comma, max_conditions }
+import ./lines { is_end_mark }
 import ./list_text
 import ./markers { is_label }
 import ./sentence { Mistake, Sentence }
@@ -125,7 +126,7 @@ fn has_own_words(ending: Str) -> Bool {
     word.chars.any(char => unicode.is_letter(char) or unicode.is_digit(char))
   }) else return false
 
-  has_ended = first > 0 and words[first - 1].bytes.last() is some('.' | '?' | '!')
+  has_ended = first > 0 and words[first - 1].bytes.last() is some(last) and is_end_mark(Char(last))
   not (has_ended and words[first..].all(is_label))
 }
 
@@ -152,7 +153,7 @@ fn is_logical(phrase: Str) -> Bool {
 fn phrases_in(text: Str) -> List<Text> {
   lowered = unicode.lower(text).replace("’", "'")
   var phrases = List<Text>()
-  for part in unicode.split_where(lowered, char => char is ',' | ';' | ':' | '.' | '?' | '!') {
+  for part in unicode.split_where(lowered, char => char is ',' | ';' | ':' or is_end_mark(char)) {
     words = unicode
       .split_where(part, char => not unicode.is_letter(char) and char != '\'')
       .map(quoted => quoted.trim_chars("'"))

@@ -1,3 +1,4 @@
+import ./lines { on_one_line }
 import ./samples
 
 expect Clause("Section 4: Fire and theft").finding is :no_conditions
@@ -76,7 +77,7 @@ test "exclusions warn on either side and provisos after, however they're wrapped
 ) {
   expected = before.map(phrase => phrase.plain()).filter(words => exclusions.has(words))
     + after.map(phrase => phrase.plain()).filter(words => not lookalikes.has(words))
-  condition = "[a {sentence.on_one_line(written(inside))}]"
+  condition = "[a {on_one_line(written(inside))}]"
   conditions = each("{condition} or [b]", "\n- all of these:\n  - {condition}\n  - [b]\n")
   found = Clause("We cover {written(before)}{conditions}so {written(after)}.")
   expect found.finding is :checked(_) | :list

@@ -1,9 +1,9 @@
 // The text of a file, and the clauses in it. An edit replaces one stretch of the text, so the rest
 // stays as it was written.
-import unicode
 import ./clause { Clause, under_lead_ins }
 import ./lead_ins { LeadIns }
 import ./line_endings
+import ./lines { after_first_line, leading_space }
 import ./list_text
 import ./splitting { Span, are_in_order, byte_order_mark, clause_spans }
 
@@ -189,10 +189,6 @@ pub fn Document.removing(self, index: Size) -> Document {
 
   @splicing(span, "")
 }
-
-fn leading_space(text: Str) -> Str { unicode.split_prefix_where(text, char => char.is_space()).0 }
-
-fn after_first_line(text: Str) -> Str { text.cut('\n').1 else "" }
 
 // The space before the clause at `index`, or for the index past the end, after the last clause.
 fn Document.gap(self, index: Size) -> Str {

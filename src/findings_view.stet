@@ -5,7 +5,7 @@ import ./analysis { Analysis }
 import ./clause { Clause, Obstacle }
 import ./fitting
 import ./grouping { max_conditions }
-import ./list_text { indentation }
+import ./lines { indentation, without_leading_space }
 import ./readings { Example }
 
 pub const good = Style { color: :green }
@@ -115,7 +115,7 @@ fn indented_text(text: Str) {
 // Each line wraps within its own indentation, and only at a space unless a word is too wide.
 pub fn preview_text(text: Str, columns: Int) {
   for line in text.lines() {
-    words = fitting.unindented(line)
+    words = without_leading_space(line)
     bullet = if words.starts_with("- ") { "- " } else { "" }
     margin = " ".repeat(indentation(line)) + bullet
     ui.row(() => {

@@ -1,8 +1,8 @@
 // Fits indented wording into a panel. This is only for showing it, and never for saving it.
-import unicode
 import extra/tui { Run }
 import unicode/wrapping
-import ./list_text { indentation, is_heading }
+import ./lines { indentation, without_leading_space }
+import ./list_text { is_heading }
 
 const widest_step = 4
 
@@ -26,7 +26,7 @@ pub fn narrowed(text: Str, room: Int) -> Text {
     .map(line => {
       column = indentation(line)
       rank = levels.partition_point(level => level <= column) - 1
-      " ".repeat(min(column, rank * step)) + unindented(line)
+      " ".repeat(min(column, rank * step)) + without_leading_space(line)
     })
     .join("\n")
 }
@@ -34,8 +34,6 @@ pub fn narrowed(text: Str, room: Int) -> Text {
 fn levels_of(lines: [Str]) -> List<Int> {
   Set.of(lines.map(line => indentation(line))).keys().sorted()
 }
-
-pub fn unindented(line: Str) -> Str { unicode.split_prefix_where(line, char => char.is_space()).1 }
 
 // Left to itself, the screen would also break a row inside a word, as at a hyphen.
 pub fn wrapped_at_spaces(words: Str, columns: Int) -> Text {

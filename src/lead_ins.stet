@@ -1,8 +1,9 @@
 // Follows lead-ins, such as "We do not cover:", down a text, to find the clauses that they warn on.
 import unicode
 import ./clause { warning_words_in }
-import ./list_text { indentation, is_heading }
-import ./markers { starts_item }
+import ./lines { indentation }
+import ./list_text { is_heading }
+import ./markers { starts_with_marker }
 
 // What's known of the text that has been read so far.
 pub type LeadIns {
@@ -43,8 +44,8 @@ pub fn LeadIns.read(edit self, wording: Str) -> List<Text> {
 }
 
 fn LeadIns.start_line(edit self, line: Str) {
-  // The end of the line counts as a space, since a rewrite can leave a label alone on its line.
-  if starts_item(line + "\n") {
+  // No words need follow the marker, since a rewrite can leave a label alone on its line.
+  if starts_with_marker(line) {
     column = indentation(line)
     @reaching.retain((_, first_column) => first_column <= column)
     for word in @pending { _ = @reaching.get_or_insert(word, column) }

@@ -2,14 +2,11 @@
 import unicode
 import ./analysis { Analysis }
 import ./grouping { Grouping }
+import ./lines { indentation, is_end_mark, is_pause, last_line, leading_space, split_leading_space }
 import ./markers
 import ./outline { Heading, Line }
-import ./sentence { is_pause }
 
 const indent = "    "
-
-// In columns. How wide a tab really is depends on what shows it.
-const widest_tab = 8
 
 table heading_text(heading: Heading, is_negated: Bool) -> Str {
   :all_of | false => "all of these:"
@@ -56,20 +53,14 @@ fn gives_way(lead: Str, below: Trailer?) -> Bool {
   trailer.margin is some(margin) and indentation(margin) <= indentation(lead)
 }
 
-fn last_line(text: Str) -> Str { text.cut_last('\n').1 else text }
-
-pub fn indentation(line: Str) -> Int {
-  (space, _) = unicode.split_prefix_where(line, char => char.is_space())
-  unicode.display_width(space.replace("\t", " ".repeat(widest_tab)))
-}
-
 // Whole lines, with a colon in place of the punctuation and spaces next to the list.
 fn words_above(opening: Str) -> Text {
   (words, pause) = unicode.split_suffix_where(opening, is_pause)
   last = words.bytes.last() else return ""
   line = last_line(words)
   is_bare_item = markers.starts_item(line + pause) and unicode.words(line).all(markers.is_marker)
-  introduction = words + if is_bare_item or last is ':' | '.' | '?' | '!' { "" } else { ":" }
+  is_punctuated = last == ':' or is_end_mark(Char(last))
+  introduction = words + if is_bare_item or is_punctuated { "" } else { ":" }
 
   // With its colon, the user's own "- none of these:" would be taken for the list's first line.
   if is_heading(last_line(introduction)) { return introduction.trim_suffix(":") + "\n" }
@@ -82,13 +73,13 @@ fn words_below(ending: Str) -> Trailer? {
 
   var words = unicode.split_prefix_where(ending, is_pause).1
   if words.strip_prefix(".") is some(rest) {
-    (space, next) = unicode.split_prefix_where(rest, char => char.is_space())
+    (space, next) = split_leading_space(rest)
     if not space.is_empty() { words = next }
   }
 
   dropped = ending[..ending.size - words.size]
   line = dropped.cut_last('\n').1 else return Trailer { margin: none, words }
-  Trailer { margin: unicode.split_prefix_where(line, char => char.is_space()).0, words }
+  Trailer { margin: leading_space(line), words }
 }
 
 fn line_text(line: Line, conditions: [Text]) -> Text {

@@ -1,5 +1,6 @@
 // The bullets and labels with which the user starts the items of their own lists.
 import unicode
+import ./lines { split_first_word, without_leading_space }
 
 pub fn is_bullet(word: Str) -> Bool { word is "-" | "*" | "•" | "–" }
 
@@ -13,10 +14,14 @@ pub fn is_marker(word: Str) -> Bool {
     or (word.strip_prefix("(")?.strip_suffix(")") is some(name) and is_label_name(name))
 }
 
+// Whether the line's first word is a marker, even if that's all that the line has.
+pub fn starts_with_marker(line: Str) -> Bool {
+  is_marker(split_first_word(without_leading_space(line)).0)
+}
+
 // Whether the line starts with a marker and a space, after any indentation.
 pub fn starts_item(line: Str) -> Bool {
-  (_, text) = unicode.split_prefix_where(line, char => char.is_space())
-  (word, rest) = unicode.split_prefix_where(text, char => not char.is_space())
+  (word, rest) = split_first_word(without_leading_space(line))
   is_marker(word) and not rest.is_empty()
 }
 

@@ -1,6 +1,7 @@
 // Reads a sentence such as "We cover [flood] or [storm] unless [the home is empty]."
 import unicode
 import ./grouping { Connective, Joiner, Joint }
+import ./lines { is_pause, on_one_line, without_leading_space }
 
 // `opening` and `ending` are the text before the first condition and after the last, as written,
 // but without the parentheses of any group or the space just inside them.
@@ -58,7 +59,7 @@ fn starts_with_words(text: Str, phrase: Str) -> Bool {
   for expected in phrase.words() {
     (word, after) = unicode.split_prefix_where(rest, unicode.is_letter)
     if not word.equals_no_case_ascii(expected) { return false }
-    rest = unicode.split_prefix_where(after, char => char.is_space()).1
+    rest = without_leading_space(after)
   }
 
   true
@@ -156,12 +157,6 @@ fn parse_joiner(between: Str) -> Joiner? {
   if provisos.has(words) { return :proviso }
   if exceptions.has(words) { return :word(:unless) }
   :word(try Connective.all.first_where(connective => words == connective.word))
-}
-
-pub fn is_pause(char: Char) -> Bool { char.is_space() or char is ',' | ';' }
-
-pub fn on_one_line(text: Str) -> Text {
-  text.split('\n').map(line => unicode.trim(line)).filter(line => not line.is_empty()).join(" ")
 }
 
 proof fn one_more_part_than_separators(text: [u8], separator: u8) {

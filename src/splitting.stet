@@ -1,5 +1,6 @@
 // Finds where each clause of a text begins and ends.
 import unicode
+import ./lines { is_end_mark, split_first_word, split_leading_space, without_leading_space }
 import ./list_text
 import ./markers { is_label }
 import ./sentence { continues_sentence }
@@ -68,9 +69,9 @@ fn first_sentence_break(text: Str) -> Span? {
   var follows_condition = false
   for at, byte in text.bytes {
     if byte is '[' | ']' { follows_condition = byte == ']' }
-    if not follows_condition or byte is not '.' | '?' | '!' { continue }
+    if not follows_condition or not is_end_mark(Char(byte)) { continue }
 
-    (space, next) = unicode.split_prefix_where(text[at + 1..], char => char.is_space())
+    (space, next) = split_leading_space(text[at + 1..])
     if space.is_empty() or ends_in_line_label(text[..at + 1]) { continue }
 
     if begins_sentence(next) or (space.has('\n') and begins_labelled_sentence(next)) {
@@ -89,8 +90,8 @@ fn begins_sentence(text: Str) -> Bool {
 // A label such as "b." is in lower case even at the start of a sentence, so what follows it
 // decides.
 fn begins_labelled_sentence(line: Str) -> Bool {
-  (word, rest) = unicode.split_prefix_where(line, char => not char.is_space())
-  is_label(word) and begins_sentence(unicode.split_prefix_where(rest, char => char.is_space()).1)
+  (word, rest) = split_first_word(line)
+  is_label(word) and begins_sentence(without_leading_space(rest))
 }
 
 // Whether the last word is a label, with only indentation before it on its line.

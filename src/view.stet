@@ -5,8 +5,7 @@ import ./choice { Choice }
 import ./clause { Clause }
 import ./findings_view { columns_beside_indentation }
 import ./fitting
-import ./list_text { indentation }
-import ./sentence { on_one_line }
+import ./lines { indentation, on_one_line }
 
 const instructions = """
   Put each condition in square brackets, and join them with words such as “and”, “or”, “unless”, “if” or “except”:
