@@ -6,6 +6,7 @@ import ./lines { is_end_mark }
 import ./list_text
 import ./markers { is_label }
 import ./sentence { Mistake, Sentence }
+import ./warnings
 
 pub type Finding = no_conditions | list | checked(Analysis) | unchecked(Obstacle)
 
@@ -16,35 +17,23 @@ pub type Obstacle =
   | opening_phrase
   | damaged_list
 
-// `loose_words` are words outside the conditions that could change what the clause covers, and that
-// its readings take no account of. `own_words` are those of them that are in its own text, and the
-// rest are from lead-ins above it.
+// `own_warning_words` are those of its `warning_words` that are in its own text. The rest are from
+// lead-ins above it.
 pub type Clause {
   pub readonly text: Text,
   pub readonly finding: Finding,
-  pub readonly loose_words: List<Text> = [],
-  own_words: List<Text> = [],
+  pub readonly warning_words: List<Text> = [],
+  own_warning_words: List<Text> = [],
 }
   // Its readings take account of every condition in its text, and there are at most 8.
   claim if @finding is :checked(found) { found.terms.size == @text.bytes.count_of('[') <= 8 }
 
   // Lead-ins only add to its warnings.
-  claim every word in @own_words { @loose_words.has(word) }
+  claim every word in @own_warning_words { @warning_words.has(word) }
 
   // Brackets are never passed over as plain wording, and a sentence isn't taken for a list.
   claim if @finding is :no_conditions { not @text.has('[') and not @text.has(']') }
   claim if @finding is :list { list_text.has_list(@text) }
-
-const logical_words: List<Text> = [
-  "and", "or", "unless", "but", "except", "not", "no", "nor", "neither", "never", "none", "nothing",
-  "cannot", "without", "void", "ineligible", "exception", "exceptions", "excepted", "excepting",
-  "other than", "apart from",
-]
-
-// Before the conditions these just introduce them, but after them they add one that's unchecked.
-const proviso_words: List<Text> = [
-  "if", "provided", "providing", "when", "where", "while", "subject to", "long as",
-]
 
 pub fn Clause.new(text: Str) -> Clause {
   claim result.text == text
@@ -72,8 +61,8 @@ pub fn Clause.new(text: Str) -> Clause {
 
   if list_text.has_list(text) {
     (above, below) = list_text.words_around_list(text) else return unchecked(text, :damaged_list)
-    own_words = loose_words_around(above, below)
-    return Clause { text, finding: :list, loose_words: own_words, own_words }
+    own_warning_words = warnings.words_around(above, below)
+    return Clause { text, finding: :list, warning_words: own_warning_words, own_warning_words }
   }
 
   parsed = sentence.parse(text) catch mistake { return unchecked(text, :mistake(mistake)) }
@@ -84,27 +73,27 @@ pub fn Clause.new(text: Str) -> Clause {
   found = analyze(written) else return unchecked(text, :unclosed_series)
   if may_have_opening_phrase(written) { return unchecked(text, :opening_phrase) }
 
-  own_words = loose_words_around(written.opening, written.ending)
-  Clause { text, finding: :checked(found), loose_words: own_words, own_words }
+  own_warning_words = warnings.words_around(written.opening, written.ending)
+  Clause { text, finding: :checked(found), warning_words: own_warning_words, own_warning_words }
 }
 
 // The clause with the warning words of just these lead-ins, whichever it had before.
 pub fn under_lead_ins(take known: Frozen<Clause>, words: [Text]) -> Frozen<Clause> {
   claim result.text == known.text and identical(result.finding, known.finding)
-  claim result.is_warned_of(words) and result.own_words == known.own_words
+  claim result.is_warned_of(words) and result.own_warning_words == known.own_warning_words
 
   if known.finding is :no_conditions | :unchecked(_) { return known }
 
   var all_words = Set.of(words)
-  all_words.extend(known.own_words)
-  loose_words = all_words.keys()
-  if loose_words == known.loose_words { return known }
-  Frozen.of(Clause { ..known.value, loose_words })
+  all_words.extend(known.own_warning_words)
+  warning_words = all_words.keys()
+  if warning_words == known.warning_words { return known }
+  Frozen.of(Clause { ..known.value, warning_words })
 }
 
 // Whether it has a warning about each of these words, or is a kind of clause that's never green.
 pub spec fn Clause.is_warned_of(self, words: [Text]) -> Bool {
-  @finding is :no_conditions | :unchecked(_) or every word in words { @loose_words.has(word) }
+  @finding is :no_conditions | :unchecked(_) or every word in words { @warning_words.has(word) }
 }
 
 fn unchecked(text: Str, take obstacle: Obstacle) -> Clause {
@@ -114,13 +103,14 @@ fn unchecked(text: Str, take obstacle: Obstacle) -> Clause {
 // In "If [occupied], [flood] or [storm] is covered", what looks like a series isn't one.
 fn may_have_opening_phrase(written: Sentence) -> Bool {
   written.joints.any(joint => joint.joiner is :comma and joint.depth == 0)
-    and has_own_words(written.ending)
-    and phrases_in(written.opening).any(phrase => proviso_words.has(phrase))
+    and has_closing_words(written.ending)
+    and warnings.has_introducing_word(written.opening)
 }
 
-// A label after the sentence's end, as in ". b.", isn't its own. A line break would give that to
-// the next clause, and wrapping a line mustn't make an unchecked sentence look clear.
-fn has_own_words(ending: Str) -> Bool {
+// Whether any words follow the last condition. A label after the sentence's end, as in ". b.",
+// doesn't count. A line break would give that to the next clause, and wrapping a line mustn't make
+// an unchecked sentence look clear.
+fn has_closing_words(ending: Str) -> Bool {
   words = unicode.words(ending)
   first = words.find_where(word => {
     word.chars.any(char => unicode.is_letter(char) or unicode.is_digit(char))
@@ -130,49 +120,12 @@ fn has_own_words(ending: Str) -> Bool {
   not (has_ended and words[first..].all(is_label))
 }
 
-fn loose_words_around(before: Str, after: Str) -> List<Text> {
-  found = warning_words_in(before)
-    + phrases_in(after).filter(phrase => is_logical(phrase) or proviso_words.has(phrase))
-  Set.of(found).keys()
-}
-
-// The words that would warn if this text stood before a clause's conditions. Those in any
-// conditions of its own don't count.
-pub fn warning_words_in(text: Str) -> List<Text> {
-  (opening, bracketed) = text.cut('[')
-  gaps = (bracketed else "").split('[').map(piece => piece.cut(']').1 else piece)
-  ([opening] + gaps).flat_map(outside => phrases_in(outside)).filter(phrase => is_logical(phrase))
-}
-
-fn is_logical(phrase: Str) -> Bool {
-  logical_words.has(phrase)
-    or (not phrase.has(' ') and (phrase.ends_with("n't") or phrase.starts_with("exclu")))
-}
-
-// Each word in lower case, and each pair of words with no punctuation to part them.
-fn phrases_in(text: Str) -> List<Text> {
-  lowered = unicode.lower(text).replace("’", "'")
-  var phrases = List<Text>()
-  for part in unicode.split_where(lowered, char => char is ',' | ';' | ':' or is_end_mark(char)) {
-    words = unicode
-      .split_where(part, char => not unicode.is_letter(char) and char != '\'')
-      .map(quoted => quoted.trim_chars("'"))
-      .filter(word => not word.is_empty())
-    for at, word in words {
-      if at > 0 { phrases.push("{words[at - 1]} {word}") }
-      phrases.push(word)
-    }
-  }
-
-  phrases
-}
-
 pub fn Clause.reading_count(self) -> Size {
   if @finding is :checked(found) { found.readings.size } else { 0 }
 }
 
 pub fn Clause.needs_attention(self) -> Bool {
-  @finding is :unchecked(_) or @reading_count() > 1 or not @loose_words.is_empty()
+  @finding is :unchecked(_) or @reading_count() > 1 or not @warning_words.is_empty()
 }
 
 // A lone condition has nothing to group.

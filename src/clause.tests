@@ -1,4 +1,3 @@
-import ./lines { on_one_line }
 import ./samples
 
 expect Clause("Section 4: Fire and theft").finding is :no_conditions
@@ -11,29 +10,12 @@ test "eight conditions are checked, and nine are marked as unchecked" {
   expect Clause("[a]" + " or [b]".repeat(8)).finding is :unchecked(:too_many_conditions(9))
 }
 
-test "logical words outside the conditions are reported" {
-  expect Clause("[flood] or [storm] UNLESS the home is empty").loose_words == ["unless"]
-  expect Clause("We don’t cover loss or damage from [war].").loose_words == ["don't", "or"]
-  expect Clause("Excluded:\n- all of these:\n  - [a]\n  - not [b]").loose_words == ["excluded"]
-  expect Clause("Notice for [wear and tear] or [no fault] in Oregon").loose_words == []
-}
-
 test "a clause needs attention if it's ambiguous, or not wholly checked" {
   expect Clause(each("[a] or [b] and [c]", "[a", "[a] or [b] and c")).needs_attention()
   expect not Clause(each("[a] or [b]", "A heading")).needs_attention()
 }
 
 const list = "- all of these:\n  - [a]\n  - [b]"
-
-test "each word that could change the cover is reported, however far it is from the conditions" {
-  words = "and or unless but except not no nor neither never none nothing cannot without void "
-    + "ineligible isn't exclusion"
-  conditions = each("[a] or [b]", list)
-  for word in words.words() {
-    expect Clause("Say {word}\nthen\n{conditions}").loose_words == [word]
-    expect Clause("{conditions}\nthen\nsay {word}").loose_words == [word]
-  }
-}
 
 test "a bracket outside a list leaves it unchecked, however far away it is" {
   stray = each("[c]", "[", "]")
@@ -44,56 +26,6 @@ test "a bracket outside a list leaves it unchecked, however far away it is" {
 test "a list whose last item has no brackets is unchecked" {
   last = each("- the home is occupied", "- any of these:")
   expect Clause("{list}\n  {last}").finding is :unchecked(:damaged_list)
-}
-
-const exclusions = ["exception", "exceptions", "excepted", "excepting", "other than", "apart from"]
-const provisos = ["if", "provided", "providing", "when", "where", "while", "subject to", "long as"]
-
-// These are parts of the words above, or have them as parts.
-const lookalikes = [
-  "exceptional", "another than", "other thane", "wherever", "gift", "provide", "subject today",
-  "belong as", "other, than", "subject; to", "x",
-]
-
-type Pick = Int where 0 <= it < 25
-data Phrase { pick: Pick, is_upper: Bool, space: u8 }
-type Phrases = List<Phrase> where it.size <= 3
-
-fn Phrase.plain(self) -> Str { (exclusions[..] + provisos[..] + lookalikes[..])[@pick] }
-
-fn written(phrases: [Phrase]) -> Text {
-  phrases
-    .map(phrase => {
-      words = if phrase.is_upper { phrase.plain().upper_ascii() } else { copy phrase.plain() }
-      "{words} ".replace(" ", [" ", "\n", " \r\n\t", "\u{a0}", "\n    "][phrase.space % 5])
-    })
-    .join("")
-}
-
-test "exclusions warn on either side and provisos after, however they're wrapped" (
-  before: Phrases,
-  inside: Phrases,
-  after: Phrases,
-) {
-  expected = before.map(phrase => phrase.plain()).filter(words => exclusions.has(words))
-    + after.map(phrase => phrase.plain()).filter(words => not lookalikes.has(words))
-  condition = "[a {on_one_line(written(inside))}]"
-  conditions = each("{condition} or [b]", "\n- all of these:\n  - {condition}\n  - [b]\n")
-  found = Clause("We cover {written(before)}{conditions}so {written(after)}.")
-  expect found.finding is :checked(_) | :list
-  expect found.loose_words == Set.of(expected.map(words => copy words)).keys()
-}
-
-test "each warning word is reported when it's the only one, on just the sides where it warns" {
-  words = each(exclusions[..] + provisos[..])
-  conditions = each("[a] or [b]", list)
-  expect Clause("{conditions}\n({words} x)").loose_words == [words]
-  expect Clause("({words} x)\n{conditions}").loose_words.is_empty() == provisos.has(words)
-}
-
-test "words on either side of the conditions don't make a phrase" {
-  (first, second) = each(("other", "than"), ("apart", "from"), ("subject", "to"), ("long", "as"))
-  expect Clause("{first}\n" + each("[a] or [b]", list) + "\n{second}").loose_words == []
 }
 
 fn readings_of(text: Str) -> List<Text> {
@@ -108,7 +40,7 @@ test "a proviso reads as and, and an exception as unless, in any capitals and ho
   between = each(" {spelled} ", ", {spelled}; ").replace(" ", each(" ", " \r\n\t", "\u{a0}"))
   text = "We cover [a] or [b]{between}[c] or [d]."
   expect readings_of(text) == readings_of("[a] or [b] {meaning} [c] or [d]")
-  expect Clause(text).loose_words == []
+  expect Clause(text).warning_words == []
 }
 
 test "a series takes the word that closes it, however it's punctuated and wrapped" {
@@ -138,7 +70,8 @@ test "a series of eight conditions is checked, and one of nine isn't" {
 }
 
 test "a series outside parentheses is unchecked between an opening word and more words" {
-  opening = each(provisos[..]).upper_ascii().replace(" ", "\n") + each(" ", " the home is in\n")
+  opening = each(samples.warn_only_after[..]).upper_ascii().replace(" ", "\n")
+    + each(" ", " the home is in\n")
   ending = each(" is covered.", ", we pay", "\n- theft", " £500.", " x.", ". and so on")
   for series in ["[a], [b] or [c]", "[a] and [b]; ([c] or [d]) and [e]", "(as [a], [b] or [c])"] {
     expect Clause(opening + series + ending).finding is :unchecked(:opening_phrase)

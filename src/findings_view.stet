@@ -6,6 +6,7 @@ import ./clause { Clause, Obstacle }
 import ./fitting
 import ./grouping { max_conditions }
 import ./lines { indentation, without_leading_space }
+import ./panels { panel }
 import ./readings { Example }
 
 pub const good = Style { color: :green }
@@ -14,14 +15,10 @@ pub const bad = Style { color: :red }
 pub const muted = Style { dim: true }
 const structure = Style { color: :cyan, bold: true }
 
-// What a panel needs beside a line's indentation: its border, padding and scroll bar, a bullet, and
-// a word of 15 columns in brackets.
-pub const columns_beside_indentation = 24
-
 pub fn verdict(shown: Clause) -> Run {
   // Green is only for a list or a single reading, with nothing left out of account.
   claim (result.style == good)
-    == (shown.loose_words.is_empty()
+    == (shown.warning_words.is_empty()
       and (shown.finding is :list
         or (shown.finding is :checked(found) and found.readings.size == 1)))
   claim if shown.finding is :unchecked(_) { result.text.starts_with("unchecked") }
@@ -34,7 +31,7 @@ pub fn verdict(shown: Clause) -> Run {
     :unchecked(_) => ("unchecked", bad)
   }
 
-  if shown.loose_words.is_empty() {
+  if shown.warning_words.is_empty() {
     Run { text, style }
   } else {
     Run { text: "{text}?", style: doubtful }
@@ -42,7 +39,7 @@ pub fn verdict(shown: Clause) -> Run {
 }
 
 pub fn details(shown: Clause, screen_columns: Size, screen_rows: Size) {
-  ui.panel(verdict(shown).text, height: :fill, padding: (1, 0), () => {
+  panel(verdict(shown).text, height: :fill, () => {
     ui.scroll_list("details", max(shown.reading_count(), 1), index => {
       if index == 0 { remarks(shown, screen_columns) }
       if shown.finding is :checked(found) { numbered_reading(found, index) }
@@ -57,7 +54,7 @@ pub fn details(shown: Clause, screen_columns: Size, screen_rows: Size) {
 }
 
 fn remarks(shown: Clause, columns: Size) {
-  caution(shown)
+  warning(shown)
   match shown.finding {
     :no_conditions => ui.text("Put each condition in [square brackets] to check it.", style: muted)
     :unchecked(obstacle) => ui.text(explanation(obstacle), style: bad)
@@ -68,14 +65,14 @@ fn remarks(shown: Clause, columns: Size) {
   }
 
   if shown.finding is not :checked(_) {
-    indented_text(fitting.narrowed(shown.text, columns - columns_beside_indentation))
+    indented_text(fitting.narrowed(shown.text, panels.room_for_indentation(columns)))
   }
 }
 
-pub fn caution(shown: Clause) {
-  if shown.loose_words.is_empty() { return }
+pub fn warning(shown: Clause) {
+  if shown.warning_words.is_empty() { return }
 
-  words = shown.loose_words.map(word => "“{word}”").join(", ")
+  words = shown.warning_words.map(word => "“{word}”").join(", ")
   ui.text(
     "Outside the conditions, and so unchecked: {words}. That may change or reverse what is covered.",
     style: doubtful,
@@ -161,7 +158,7 @@ fn highlighted(reading: Str) -> List<Run> {
 }
 
 pub fn example_panel(found: Analysis, example: Example, screen_rows: Size) {
-  ui.panel("A case where it matters", height: :fit, padding: (1, 0), () => {
+  panel("A case where it matters", height: :fit, () => {
     ui.scroll("example", height: :at_most(screen_rows * 2 / 5), () => {
       captioned("True:", Style { bold: true }, () => conditions(found, example, true))
       captioned("False:", Style { bold: true }, () => conditions(found, example, false))

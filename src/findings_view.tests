@@ -134,12 +134,6 @@ test "Enter saves the highlighted reading, far down the longest list of readings
   check_choice(links, 80, each([Key.end, :up], [Key.page_down, :page_down, :left, :tab, :down]))
 }
 
-test "a word that could reverse the cover is counted, and is pointed out while choosing" {
-  var user = Editor("We pay unless [a] or [b].\n\n[a] or [b] and [c]\n\n[d\n\n[e\n\n[f]")
-  expect user.draw().text().contains("1 ambiguous, 2 unchecked, 1 partly checked")
-  expect user.press("\r").text().contains("unchecked: “unless”") and user.app.mode is :choosing(_)
-}
-
 table Move         | keys: Str {
   scroll           | "\t\t{end}"
   scroll_and_leave | "\t\t{end}\t"

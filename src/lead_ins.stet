@@ -1,9 +1,9 @@
 // Follows lead-ins, such as "We do not cover:", down a text, to find the clauses that they warn on.
 import unicode
-import ./clause { warning_words_in }
 import ./lines { indentation }
 import ./list_text { is_heading }
 import ./markers { starts_with_marker }
+import ./warnings
 
 // What's known of the text that has been read so far.
 pub type LeadIns {
@@ -26,21 +26,21 @@ pub fn LeadIns.skip(edit self, gap: Str) { @line_breaks += gap.count("\n") }
 
 // Reads a clause, with its margin, and returns the warning words of the lead-ins that reach it.
 pub fn LeadIns.read(edit self, wording: Str) -> List<Text> {
-  var warnings = List<Text>(), own_words = Set<Text>(), searched: Size = 0, end: Size = 0
+  var reaching_words = List<Text>(), words_so_far = Set<Text>(), searched: Size = 0, end: Size = 0
   for line in wording.split_inclusive('\n') {
     if @line_breaks > 0 { @start_line(line) }
-    if end == 0 { warnings = @reaching.keys() }
+    if end == 0 { reaching_words = @reaching.keys() }
 
     end += line.size
     @line_breaks = line.count("\n")
     if unicode.trim(line).ends_with(":") and not is_heading(line) {
-      own_words.extend(warning_words_in(wording[searched..end]))
+      words_so_far.extend(warnings.words_before(wording[searched..end]))
       searched = end
-      @pending = own_words.keys()
+      @pending = words_so_far.keys()
     }
   }
 
-  warnings
+  reaching_words
 }
 
 fn LeadIns.start_line(edit self, line: Str) {

@@ -159,12 +159,12 @@ fn words_reaching(text: Str, index: Size) -> Set<Text> {
 fn check_warnings(checked: Document) {
   for index, listed in checked.clauses {
     alone = Clause(listed.text)
-    var expected = Set.of(alone.loose_words)
+    var expected = Set.of(alone.warning_words)
     if alone.finding is :checked(_) | :list {
       expected.add_all(words_reaching(checked.text, index))
     }
 
-    expect listed.loose_words.sorted() == expected.keys().sorted()
+    expect listed.warning_words.sorted() == expected.keys().sorted()
     expect listed.reading_count() == alone.reading_count()
   }
 }
@@ -189,7 +189,7 @@ test "the warnings follow each deletion and rewrite, and a new lead-in" (lines: 
 
 fn draft_warnings(user: Editor) -> List<Text>? {
   :writing(draft) = user.app.mode else return none
-  draft.clause_to_show()?.loose_words
+  draft.clause_to_show()?.warning_words
 }
 
 test "a draft has the warnings that it has once it's finished" (lines: Lines, last: Line) {
@@ -197,16 +197,16 @@ test "a draft has the warnings that it has once it's finished" (lines: Lines, la
   for index in 0..user.app.document.clauses.size {
     user.app.selected = index
     _ = user.press("e")
-    expect draft_warnings(user) == user.app.selected_clause()?.loose_words
+    expect draft_warnings(user) == user.app.selected_clause()?.warning_words
     _ = user.press(" ")
-    expect draft_warnings(user) == user.app.selected_clause()?.loose_words
+    expect draft_warnings(user) == user.app.selected_clause()?.warning_words
     _ = user.press("{backspace}\r")
   }
 
   _ = user.press("a" + Line { ..last, wording: 0, ending: 0 }.written().replace("\t", " "))
   drafted = draft_warnings(user)
   _ = user.press("\r")
-  expect drafted == user.app.selected_clause()?.loose_words
+  expect drafted == user.app.selected_clause()?.warning_words
 }
 
 test "a line that only ends like a list's heading may be a lead-in" {

@@ -81,3 +81,8 @@ pub fn WordedSentence.written(self, vocabulary: [Str]) -> Text {
 
   text
 }
+
+// These warn after the conditions, and may start an opening phrase before them.
+pub const warn_only_after = [
+  "if", "provided", "providing", "when", "where", "while", "subject to", "long as",
+]

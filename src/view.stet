@@ -3,18 +3,16 @@ import extra/term_ui as ui
 import ./app { App }
 import ./choice { Choice }
 import ./clause { Clause }
-import ./findings_view { columns_beside_indentation }
+import ./findings_view
 import ./fitting
 import ./lines { indentation, on_one_line }
+import ./panels { panel }
 
 const instructions = """
   Put each condition in square brackets, and join them with words such as “and”, “or”, “unless”, “if” or “except”:
 
   We cover [flood] or [storm] and [the home is occupied].
   """
-
-const frame_width = 4  // a panel's border and padding, on both sides
-const scroll_bar_width = 1
 
 pub fn show(edit app: App) {
   ui.with_size((columns, rows) => match app.mode {
@@ -29,7 +27,7 @@ pub fn show(edit app: App) {
 
 fn browser(edit app: App, columns: Size, rows: Size) {
   opened = app.document
-  ui.panel(summary(opened.clauses), height: :fit, padding: (1, 0), () => {
+  panel(summary(opened.clauses), height: :fit, () => {
     height = ui.Length.fixed(max(min(opened.clauses.size, rows / 4), 1))
     app.selected = ui.list("clauses", opened.clauses.size, app.selected, height: height, index => {
       clause_row(opened.clauses[index])
@@ -57,7 +55,7 @@ fn browser(edit app: App, columns: Size, rows: Size) {
 fn summary(clauses: [Frozen<Clause>]) -> Text {
   ambiguous = clauses.count(listed => listed.reading_count() > 1)
   unchecked = clauses.count(listed => listed.finding is :unchecked(_))
-  partly_checked = clauses.count(listed => not listed.loose_words.is_empty())
+  partly_checked = clauses.count(listed => not listed.warning_words.is_empty())
   "Clauses: {ambiguous} ambiguous, {unchecked} unchecked, {partly_checked} partly checked"
 }
 
@@ -71,7 +69,7 @@ fn clause_row(listed: Clause) {
 fn chooser(edit app: App, columns: Size, rows: Size) {
   // However many words warn, they leave room for the readings. The clause's own panel has them all.
   ui.column(height: :at_most(max(rows / 4, 2)), () => {
-    if app.selected_clause() is some(selected) { findings_view.caution(selected) }
+    if app.selected_clause() is some(selected) { findings_view.warning(selected) }
   })
 
   if edit app.mode is :choosing(current) { comparison(edit current, columns, rows) }
@@ -83,7 +81,7 @@ fn comparison(edit current: Choice, columns: Size, rows: Size) {
   found = current.found
   var part_count: Size = 1
   ui.row(height: :fill, () => {
-    ui.panel("Which do you mean? ↑↓", width: :fill, padding: (1, 0), () => {
+    panel("Which do you mean? ↑↓", width: :fill, () => {
       ui.with_size((width, height) => { part_count = reading_list(edit current, width, height) })
     })
 
@@ -105,7 +103,7 @@ fn comparison(edit current: Choice, columns: Size, rows: Size) {
 // a part at a time. Returns how many parts the selected one has.
 fn reading_list(edit current: Choice, columns: Size, rows: Size) -> Size {
   (found, selected) = (current.found, current.reading)
-  wrapped = findings_view.reading_rows(found, selected, columns - scroll_bar_width)
+  wrapped = findings_view.reading_rows(found, selected, columns - panels.scroll_bar_width)
   has_notice = wrapped.size > rows and rows > 1
   part_height = max(min(wrapped.size, if has_notice { rows - 1 } else { rows }), 1)
   parts = wrapped.chunks(part_height).list()
@@ -132,14 +130,14 @@ fn reading_list(edit current: Choice, columns: Size, rows: Size) -> Size {
 // A deeply indented list gets up to two thirds of the screen, to leave room for its words.
 fn preview_panel(current: Choice, columns: Size) {
   widest = columns * 2 / 3
-  preview = fitting.narrowed(current.rewritten(), widest - columns_beside_indentation)
+  preview = fitting.narrowed(current.rewritten(), panels.room_for_indentation(widest))
   deepest = preview.lines().map(line => indentation(line)).max() else 0
-  width = (deepest + columns_beside_indentation).clamp(columns / 2, widest)
+  width = (deepest + panels.columns_beside_indentation).clamp(columns / 2, widest)
 
   title = "Reading {current.reading + 1} of {current.found.readings.size}, as a list"
-  ui.panel(title, width: :fixed(width), padding: (1, 0), () => {
+  panel(title, width: :fixed(width), () => {
     ui.scroll("preview", () => {
-      findings_view.preview_text(preview, width - frame_width - scroll_bar_width)
+      findings_view.preview_text(preview, panels.room_for_wording(width))
     })
   })
 }
@@ -147,14 +145,9 @@ fn preview_panel(current: Choice, columns: Size) {
 fn writer(edit app: App, columns: Size, rows: Size) {
   :writing(draft) = edit app.mode else return
   title = if draft.is_new { "New clause" } else { "Edit clause" }
-  ui.panel(
-    "{title} (Enter to finish, Ctrl-J for a new line)",
-    height: :fit,
-    padding: (1, 0),
-    () => {
-      _ = ui.text_input("wording", edit draft.text, max_rows: max(rows / 3, 2))
-    },
-  )
+  panel("{title} (Enter to finish, Ctrl-J for a new line)", height: :fit, () => {
+    _ = ui.text_input("wording", edit draft.text, max_rows: max(rows / 3, 2))
+  })
 
   draft.check()
   if draft.clause_to_show() is some(typed) {
@@ -169,8 +162,7 @@ fn writer(edit app: App, columns: Size, rows: Size) {
 }
 
 fn deleter(edit app: App, columns: Size, rows: Size) {
-  // One wide character has to fit within the panel's border, padding and scroll bar.
-  is_readable = columns >= 7 and rows >= 3
+  is_readable = columns >= panels.min_width and rows >= panels.min_height
   if is_readable {
     deletion_panel(app.document.shown(app.selected))
   } else {
@@ -186,11 +178,9 @@ fn deleter(edit app: App, columns: Size, rows: Size) {
 fn deletion_panel(wording: Str) {
   lines = wording.split('\n').list()
   title = "Delete this clause, on {lines.size.with_noun("line")} of the file? ↑↓"
-  ui.panel(title, height: :fill, padding: (1, 0), () => {
+  panel(title, height: :fill, () => {
     ui.scroll_list("wording", lines.size, index => ui.text(lines[index]))
   })
 }
 
-fn instructions_panel(title: Str) {
-  ui.panel(title, height: :fill, padding: (1, 0), () => ui.text(instructions))
-}
+fn instructions_panel(title: Str) { panel(title, height: :fill, () => ui.text(instructions)) }

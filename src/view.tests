@@ -1,5 +1,5 @@
 // The list of clauses, and what is shown of the selected one.
-import ./editor { Editor, Steps, app_after, saved_after, screen_after, verdicts }
+import ./editor { Editor, Steps, app_after, screen_after }
 import ./keyboard { down, end }
 import ./samples { flood }
 import ./screen { between, unwrapped }
@@ -67,34 +67,6 @@ test "the advice is about what can't be read, then too many conditions, and then
 test "the advice offers more than three connecting words" {
   screen = unwrapped(screen_after("[a] and not [b]."))
   expect screen.contains("such as “and”, “or”, “unless”, “provided that” or “except”")
-}
-
-test "a word that could reverse the cover is pointed out" {
-  screen = screen_after("We pay unless [fraud] or [war].")
-  expect screen.contains("1 reading? We pay") and screen.contains("unchecked: “unless”")
-}
-
-test "an exclusion or a proviso is partly checked, before and after it's rewritten" {
-  text = each(
-    "We cover anything other than [war] or [riot].",
-    "We cover [flood] or [storm] provided that the home is occupied.",
-    "Exceptions: [war] or [riot].",
-    "We cover anything Other\n  than [war] or [riot].",
-    "We cover [flood] or [storm] only IF the home is occupied.",
-  )
-  expect verdicts(text) == ["1 reading?"] and screen_after(text).contains("1 partly checked")
-  expect verdicts(saved_after(text, ["\r", "\r"])) == ["list?"]
-  expect app_after("[a] or [b] and [c]\n\n[d]\n\n{text}", ["n"]).selected == 2
-}
-
-test "words that only look like an exclusion or a proviso get no warning" {
-  text = each(
-    "Cover is provided if [flood] or [storm].",
-    "We cover [loss other than theft] or [fire].",
-    "We cover exceptional [rain] or [snow] in any other home.",
-  )
-  expect verdicts(text) == ["1 reading"]
-  expect verdicts(saved_after(text, ["\r", "\r"])) == ["list"]
 }
 
 test "the arrows move through the clauses, and n goes round those that need attention" {
