@@ -5,7 +5,7 @@ import ./analysis { Analysis }
 import ./clause { Clause, Obstacle }
 import ./fitting
 import ./grouping { max_conditions }
-import ./lines { indentation, without_leading_space }
+import ./indented_view
 import ./panels { panel }
 import ./readings { Example }
 
@@ -65,7 +65,8 @@ fn remarks(shown: Clause, columns: Size) {
   }
 
   if shown.finding is not :checked(_) {
-    indented_text(fitting.narrowed(shown.text, panels.room_for_indentation(columns)))
+    wording = fitting.narrowed(shown.text, panels.room_for_indentation(columns))
+    indented_view.show(wording, :as_written)
   }
 }
 
@@ -91,34 +92,6 @@ fn explanation(obstacle: Obstacle) -> Text {
     :damaged_list =>
       "A list needs one heading or [condition] on each line, indented below its heading. "
         + "The line after it can't be further right than its first line."
-  }
-}
-
-// A list's item wraps within its own indentation, which carries its meaning. Any other line is
-// plain text.
-fn indented_text(text: Str) {
-  for line in text.lines() {
-    if line.trim_start().strip_prefix("- ") is some(content) {
-      ui.row(() => {
-        ui.label(line[..line.size - content.size], width: :fit)
-        ui.text(content, width: :fill)
-      })
-    } else {
-      ui.text(line)
-    }
-  }
-}
-
-// Each line wraps within its own indentation, and only at a space unless a word is too wide.
-pub fn preview_text(text: Str, columns: Int) {
-  for line in text.lines() {
-    words = without_leading_space(line)
-    bullet = if words.starts_with("- ") { "- " } else { "" }
-    margin = " ".repeat(indentation(line)) + bullet
-    ui.row(() => {
-      ui.label(margin, width: :fixed(margin.size))
-      ui.text(fitting.wrapped_at_spaces(words[bullet.size..], columns - margin.size), width: :fill)
-    })
   }
 }
 

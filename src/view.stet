@@ -5,6 +5,7 @@ import ./choice { Choice }
 import ./clause { Clause }
 import ./findings_view
 import ./fitting
+import ./indented_view
 import ./lines { indentation, on_one_line }
 import ./panels { panel }
 
@@ -137,7 +138,7 @@ fn preview_panel(current: Choice, columns: Size) {
   title = "Reading {current.reading + 1} of {current.found.readings.size}, as a list"
   panel(title, width: :fixed(width), () => {
     ui.scroll("preview", () => {
-      findings_view.preview_text(preview, panels.room_for_wording(width))
+      indented_view.show(preview, :preview(panels.room_for_wording(width)))
     })
   })
 }
