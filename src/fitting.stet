@@ -1,4 +1,4 @@
-// Fits indented wording into a panel. This is only for showing it, and never for saving it.
+// Fits wording into a panel. This is only for showing it, and never for saving it.
 import extra/tui { Run }
 import unicode/wrapping
 import ./lines { indentation, without_leading_space }
@@ -39,4 +39,25 @@ fn levels_of(lines: [Str]) -> List<Int> {
 pub fn wrapped_at_spaces(words: Str, columns: Int) -> Text {
   if tui.wrap([Run { text: words }], max(columns, 1)).size <= 1 { return words }
   wrapping.at_spaces(words, F64(columns), word => F64(tui.display_width(word))).join("\n")
+}
+
+// Rows that are shown a part at a time, if there isn't room for them all.
+pub type Parts {
+  rows: List<List<Run>>,
+  pub readonly height: Size,      // of every part, even a last one that has fewer rows
+  pub readonly has_notice: Bool,  // whether a row is left free, to say that it's cut
+}
+
+pub fn Parts.new(take rows: List<List<Run>>, room: Size) -> Parts {
+  has_notice = rows.size > room and room > 1
+  height = max(min(rows.size, if has_notice { room - 1 } else { room }), 1)
+  Parts { rows, height, has_notice }
+}
+
+pub fn Parts.count(self) -> Size { @rows.size.ceil_div(@height) }
+
+pub fn Parts.rows_in(self, part: Size) -> [List<Run>] {
+  require part < @count()
+
+  @rows[part * @height..].first_items(@height)
 }

@@ -4,7 +4,7 @@ import ./app { App }
 import ./choice { Choice }
 import ./clause { Clause }
 import ./findings_view
-import ./fitting
+import ./fitting { Parts }
 import ./indented_view
 import ./lines { indentation, on_one_line }
 import ./panels { panel }
@@ -83,7 +83,11 @@ fn comparison(edit current: Choice, columns: Size, rows: Size) {
   var part_count: Size = 1
   ui.row(height: :fill, () => {
     panel("Which do you mean? ↑↓", width: :fill, () => {
-      ui.with_size((width, height) => { part_count = reading_list(edit current, width, height) })
+      ui.with_size((width, height) => {
+        parts = selected_reading_parts(current, width, height)
+        part_count = parts.count()
+        current.select(reading_list(current, parts))
+      })
     })
 
     preview_panel(current, columns)
@@ -100,32 +104,35 @@ fn comparison(edit current: Choice, columns: Size, rows: Size) {
   }
 }
 
-// A list can't scroll within its selected item, so a reading that's too tall for the panel is shown
-// a part at a time. Returns how many parts the selected one has.
-fn reading_list(edit current: Choice, columns: Size, rows: Size) -> Size {
+// A list can't scroll within its selected item, so a reading that's too tall for the list is shown
+// a part at a time.
+fn selected_reading_parts(current: Choice, columns: Size, rows: Size) -> Parts {
+  room = columns - panels.scroll_bar_width
+  Parts(findings_view.reading_rows(current.found, current.reading, room), rows)
+}
+
+// Draws the readings, with one of the `parts` for the selected one. Returns the reading that the
+// keys have moved to.
+fn reading_list(current: Choice, parts: Parts) -> Size {
   (found, selected) = (current.found, current.reading)
-  wrapped = findings_view.reading_rows(found, selected, columns - panels.scroll_bar_width)
-  has_notice = wrapped.size > rows and rows > 1
-  part_height = max(min(wrapped.size, if has_notice { rows - 1 } else { rows }), 1)
-  parts = wrapped.chunks(part_height).list()
-  part = current.part % parts.size
-
-  current.select(ui.list("readings", found.readings.size, selected, index => {
+  part = current.part % parts.count()  // A resize may have left fewer parts.
+  moved_to = ui.list("readings", found.readings.size, selected, index => {
     if index != selected { return findings_view.numbered_reading(found, index) }
+    findings_view.numbered(found, index, () => reading_part(parts, part))
+  })
 
-    // These are the very rows that were counted. Wrapping them again could make more.
-    findings_view.numbered(found, index, () => {
-      ui.column(width: :fill, height: :fixed(part_height), () => {
-        for row in parts[part] { ui.styled_text(row, wraps: false) }
-      })
-    })
-  }))
-
-  if has_notice {
-    ui.label("… cut, part {part + 1} of {parts.size}", style: findings_view.doubtful)
+  if parts.has_notice {
+    ui.label("… cut, part {part + 1} of {parts.count()}", style: findings_view.doubtful)
   }
 
-  parts.size
+  moved_to
+}
+
+// These are the very rows that were counted. Wrapping them again could make more.
+fn reading_part(parts: Parts, part: Size) {
+  ui.column(width: :fill, height: :fixed(parts.height), () => {
+    for row in parts.rows_in(part) { ui.styled_text(row, wraps: false) }
+  })
 }
 
 // A deeply indented list gets up to two thirds of the screen, to leave room for its words.
