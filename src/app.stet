@@ -70,7 +70,7 @@ pub fn App.start_choosing(edit self) {
 
 pub fn App.rewrite(edit self) {
   :choosing(chosen) = @mode else return
-  @change_to(@document.replacing(@selected, chosen.rewritten()))
+  @change_to(@document.replacing_with_file_endings(@selected, chosen.rewritten()))
 }
 
 pub fn App.start_adding(edit self) {
@@ -117,7 +117,7 @@ pub fn App.finish_writing(edit self) {
       @change_to(@document.adding(wording))
       @selected = first_added
     } else {
-      @change_to(@document.placing(@selected, written.trim_end()))
+      @change_to(@document.replacing_verbatim(@selected, written.trim_end()))
     }
   }
 

@@ -68,7 +68,7 @@ pub fn Document.lead_ins_above(self, index: Size) -> LeadIns {
   reader
 }
 
-// Adds the wording as a last paragraph.
+// Adds the wording as a last paragraph. Its lines end in LF, and each gets the file's `line_break`.
 pub fn Document.adding(self, wording: Str) -> Document {
   claim @text.bytes.is_prefix_of(result.text.bytes)
 
@@ -76,10 +76,8 @@ pub fn Document.adding(self, wording: Str) -> Document {
   is_at_line_start = @text == "" or @text == byte_order_mark or @text.ends_with("\n")
   paragraph_breaks = if @spans.is_empty() { 0 } else { 2 - @gap(@spans.size).count("\n") }
   breaks_needed = max(paragraph_breaks, if is_at_line_start { 0 } else { 1 })
-  @splicing(
-    Span { start: @text.size, end: @text.size },
-    "\n".repeat(breaks_needed) + wording + "\n",
-  )
+  added = "\n".repeat(breaks_needed) + wording + "\n"
+  Document(@text + added.replace("\n", @line_break()), @clauses)
 }
 
 // Whether `changed` has every byte up to the end of the clause before this one, and then every byte
@@ -108,17 +106,18 @@ pub fn Document.shown(self, index: Size) -> Text {
   @margin(index) + @clauses[index].text
 }
 
-// Replaces a clause and its margin with wording whose lines end in LF.
-pub fn Document.replacing(self, index: Size, wording: Str) -> Document {
+// Replaces a clause and its margin with wording whose lines end in LF. A line that's kept gets back
+// the ending that it had, and a new one gets the file's `line_break`.
+pub fn Document.replacing_with_file_endings(self, index: Size, wording: Str) -> Document {
   require index < @clauses.size
 
   claim @keeps_other_clauses(index, result.text.bytes)
 
-  @placing(index, line_endings.restore(wording, @written(index), @line_break()))
+  @replacing_verbatim(index, line_endings.restore(wording, @written(index), @line_break()))
 }
 
-// Puts `wording`, byte for byte, in place of a clause and its margin.
-pub fn Document.placing(self, index: Size, wording: Str) -> Document {
+// Replaces a clause and its margin with wording that already has the line endings to be saved.
+pub fn Document.replacing_verbatim(self, index: Size, wording: Str) -> Document {
   require index < @clauses.size
 
   claim @keeps_other_clauses(index, result.text.bytes)
@@ -187,7 +186,7 @@ pub fn Document.removing(self, index: Size) -> Document {
     span.end += after.size - if is_last { 0 } else { @margin(index + 1).size }
   }
 
-  @splicing(span, "")
+  Document(@text[..span.start] + @text[span.end..], @clauses)
 }
 
 // The space before the clause at `index`, or for the index past the end, after the last clause.
@@ -205,11 +204,4 @@ fn Document.paragraph_break(self, gap: Str) -> Text {
 
 pub fn Document.line_break(self) -> Str {
   if @text.contains("\r\n") { "\r\n" } else { "\n" }
-}
-
-fn Document.splicing(self, span: Span, inserted: Str) -> Document {
-  Document(
-    @text[..span.start] + inserted.replace("\n", @line_break()) + @text[span.end..],
-    @clauses,
-  )
 }

@@ -9,26 +9,27 @@ test "an added clause is a new paragraph" {
 }
 
 test "replacing a clause leaves the rest as it was" {
-  expect Document("\u{feff}Title \n\n\nA [a].  B [b].\tC [c].").replacing(2, "X [x].").text
+  expect Document("\u{feff}Title \n\n\nA [a].  B [b].\tC [c].")
+      .replacing_with_file_endings(2, "X [x].").text
     == "\u{feff}Title \n\n\nA [a].  X [x].\tC [c]."
 }
 
 test "a list gets a paragraph of its own" {
   text = each("A [a]. B [b].\nC [c].", "A [a].\n  B [b]. \nC [c].", "A [a].\n\nB [b].\n\nC [c].")
-  changed = Document(text).replacing(1, list)
+  changed = Document(text).replacing_with_file_endings(1, list)
   expect changed.text == "A [a].\n\n{list}\n\nC [c]."
   expect changed.clauses[1].finding is :list
 }
 
 test "new lines end as the file's do" {
-  changed = Document("[a]\r\n\r\n[b]\r\n").replacing(0, list)
+  changed = Document("[a]\r\n\r\n[b]\r\n").replacing_with_file_endings(0, list)
   expect changed.text == "- all of these:\r\n  - [x]\r\n\r\n[b]\r\n"
   expect changed.clauses[0].text == list
 }
 
 test "a kept line keeps its own ending, in a file that mixes them" {
   changed = Document("[a].\r\n  Title\nIf [x] up to\nthe limit")
-    .replacing(1, "  Title\nIf:\n{list}\nup to\nthe limit")
+    .replacing_with_file_endings(1, "  Title\nIf:\n{list}\nup to\nthe limit")
   expect changed.text
     == "[a].\r\n\r\n  Title\nIf:\r\n- all of these:\r\n  - [x]\r\nup to\nthe limit"
 }

@@ -177,7 +177,7 @@ test "the warnings follow each deletion and rewrite, and a new lead-in" (lines: 
   original = Document(written(lines))
   for index, listed in original.clauses {
     check_warnings(original.removing(index))
-    check_warnings(original.replacing(index, "We do not pay:\n- " + listed.text))
+    check_warnings(original.replacing_with_file_endings(index, "We do not pay:\n- " + listed.text))
 
     var user = Editor(original.text)
     user.app.selected = index
