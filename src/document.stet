@@ -29,41 +29,43 @@ pub fn Document.new(
   claim result.text == text
 
   // No clause misses a warning word of its lead-ins, even if it was analyzed somewhere else.
-  claim every index, words in follow_lead_ins(above, text, result.spans).0 {
+  claim every index, words in follow_lead_ins(above, text, result.spans).words_by_clause {
     result.clauses[index].is_warned_of(words)
   }
 
   by_text = Map.of(known, clause => (clause.text[..], clause))
   spans = clause_spans(text)
-  (warnings, _) = follow_lead_ins(above, text, spans)
+  lead_in_words = follow_lead_ins(above, text, spans).words_by_clause
   clauses = List.filled_by(spans.size, index => {
     wording = text[spans[index].start..spans[index].end].replace("\r\n", "\n")
-    under_lead_ins(by_text.get(wording) else Frozen.of(Clause(wording)), warnings[index])
+    under_lead_ins(by_text.get(wording) else Frozen.of(Clause(wording)), lead_in_words[index])
   })
 
   Document { text, clauses, spans }
 }
 
-// Returns the warning words that reach each of these clauses, and the lead-ins after the last.
-fn follow_lead_ins(above: LeadIns, text: Str, spans: [Span]) -> (List<List<Text>>, LeadIns) {
-  claim result.0.size == spans.size
+// The warning words of the lead-ins that reach each clause, and the lead-ins after the last.
+data Reach { words_by_clause: List<List<Text>>, below: LeadIns }
 
-  var reader = above, warnings = List<List<Text>>(), end: Size = 0
+fn follow_lead_ins(above: LeadIns, text: Str, spans: [Span]) -> Reach {
+  claim result.words_by_clause.size == spans.size
+
+  var reader = above, words_by_clause = List<List<Text>>(), end: Size = 0
   for span in spans {
     gap = text[end..span.start]
     reader.skip(gap)
-    warnings.push(reader.read(text[span.start - margin_in(gap).size..span.end]))
+    words_by_clause.push(reader.read(text[span.start - margin_in(gap).size..span.end]))
     end = span.end
   }
 
-  (warnings, reader)
+  Reach { words_by_clause, below: reader }
 }
 
 // The lead-ins above the clause at `index`, or for the index past the end, above a new paragraph.
 pub fn Document.lead_ins_above(self, index: Size) -> LeadIns {
   require index <= @clauses.size
 
-  var reader = follow_lead_ins(LeadIns(), @text, @spans[..index]).1
+  var reader = follow_lead_ins(LeadIns(), @text, @spans[..index]).below
   reader.skip(if index == @spans.size { "\n\n" } else { @gap(index) })
   reader
 }
@@ -162,8 +164,7 @@ pub fn Document.margin(self, index: Size) -> Str {
 
 fn margin_in(gap: Str) -> Str { gap.cut_last('\n').1 else "" }
 
-// Removes a clause with the space on one side of it, in a way that joins no paragraphs. One that
-// has its lines to itself takes those whole lines, and the blank lines on that side.
+// Removes a clause with the space on one side of it, in a way that joins no paragraphs.
 pub fn Document.removing(self, index: Size) -> Document {
   require index < @clauses.size
 
@@ -171,22 +172,46 @@ pub fn Document.removing(self, index: Size) -> Document {
 
   var span = @spans[index]
   (before, after) = (@gap(index), @gap(index + 1))
-  is_last = index + 1 == @spans.size
-  if not is_last and not after.has('\n') {
-    // The next clause takes its place, after any indentation that's part of its text.
-    span.start += leading_space(@text[span.start..span.end]).size
-    span.end += after.size
-  } else if index > 0 and not before.has('\n') {
-    span.start -= before.size
-  } else if index > 0 and (is_last or before.count("\n") < after.count("\n")) {
-    span.start -= after_first_line(before).size
-    span.end += after.size - after_first_line(after).size
-  } else {
-    span.start -= @margin(index).size
-    span.end += after.size - if is_last { 0 } else { @margin(index + 1).size }
+  match removal_for(before, after, is_first: index == 0, is_last: index + 1 == @spans.size) {
+    :space_after => {
+      // The next clause takes its place, after any indentation that's part of its text.
+      span.start += leading_space(@text[span.start..span.end]).size
+      span.end += after.size
+    }
+    // The line keeps its ending, and any spaces before that.
+    :space_before => span.start -= before.size
+    :blank_lines_above => {
+      // From the start of the line below the previous clause, to the end of this one's last line.
+      span.start -= after_first_line(before).size
+      span.end += after.size - after_first_line(after).size
+    }
+    :blank_lines_below => {
+      // From the start of its first line to the start of the next clause's, or to the file's end.
+      span.start -= margin_in(before).size
+      span.end += after.size - if index + 1 == @spans.size { 0 } else { margin_in(after).size }
+    }
   }
 
   Document(@text[..span.start] + @text[span.end..], @clauses)
+}
+
+// What goes with a removed clause. One that shares a line takes the space between it and the other
+// clause there. One that has its lines to itself takes them whole, with any blank lines on one
+// side.
+type Removal = space_after | space_before | blank_lines_above | blank_lines_below
+
+// `before` and `after` are the space on each side of the clause.
+fn removal_for(before: Str, after: Str, is_first: Bool, is_last: Bool) -> Removal {
+  if not is_last and not after.has('\n') { return :space_after }
+  if is_first { return :blank_lines_below }
+  if not before.has('\n') { return :space_before }
+
+  // The wider gap stays, so that a break between paragraphs isn't lost.
+  if is_last or before.count("\n") < after.count("\n") {
+    :blank_lines_above
+  } else {
+    :blank_lines_below
+  }
 }
 
 // The space before the clause at `index`, or for the index past the end, after the last clause.
