@@ -3,35 +3,9 @@ import unicode
 import ./choice { Choice }
 import ./clause { Clause }
 import ./document { Document }
-import ./lead_ins { LeadIns }
-import ./line_endings
+import ./draft { Draft }
 
 pub type Mode = browsing | choosing(Choice) | writing(Draft) | deleting
-
-// Wording that's being typed. As of the last call of `check`, `checked` is its analysis, and
-// `written` is the same wording with the line endings that it would have in the file.
-pub type Draft {
-  pub text: Text,
-  pub readonly is_new: Bool,
-  above: LeadIns,
-  checked: Frozen<Document>,
-  written: Text,
-  line_break: Text,
-}
-
-// Call this after each key. One key changes one stretch of the text, so the lines on each side of
-// that are known to be the same lines, and keep their endings.
-pub fn Draft.check(edit self) {
-  if @text == @checked.text { return }
-
-  @checked = Frozen.of(Document(@text, @checked.clauses, @above))
-  @written = line_endings.restore(@text, @written, @line_break)
-}
-
-// A draft may have several sentences, and there's room to show one.
-pub fn Draft.clause_to_show(self) -> Frozen<Clause>? {
-  @checked.clauses.last_where(clause => clause.needs_attention()) else @checked.clauses.last()
-}
 
 data Version { document: Frozen<Document>, selected: Size }
 
@@ -73,51 +47,29 @@ pub fn App.rewrite(edit self) {
   @change_to(@document.replacing_with_file_endings(@selected, chosen.rewritten()))
 }
 
-pub fn App.start_adding(edit self) {
-  @mode = :writing(Draft {
-    text: "",
-    is_new: true,
-    above: @document.lead_ins_above(@document.clauses.size),
-    checked: Frozen.of(Document("")),
-    written: "",
-    line_break: @document.line_break(),
-  })
-}
+pub fn App.start_adding(edit self) { @mode = :writing(Draft(@document, @document.clauses.size)) }
 
 pub fn App.start_editing(edit self) {
-  original = @selected_clause() else return
-  text = @document.shown(@selected)
-  above = @document.lead_ins_above(@selected)
-  @mode = :writing(Draft {
-    text,
-    is_new: false,
-    above,
-    checked: Frozen.of(Document(text, [original], above)),
-    written: @document.written(@selected),
-    line_break: @document.line_break(),
-  })
+  if @selected < @document.clauses.size { @mode = :writing(Draft(@document, @selected)) }
 }
 
 // The wording in the draft, unless it's blank or is just what the document has already.
 pub fn App.new_wording(self) -> Text? {
   :writing(draft) = @mode else return none
-  if unicode.trim(draft.text).is_empty() { return none }
-  if not draft.is_new and @document.shown(@selected) == draft.text { return none }
-  draft.text.trim_end()
+  if unicode.trim(draft.text()).is_empty() { return none }
+  if not draft.is_new and @document.shown(@selected) == draft.text() { return none }
+  draft.text().trim_end()
 }
 
 pub fn App.finish_writing(edit self) {
-  :writing(draft) = edit @mode else return
-  draft.check()
-  (is_new, written) = (draft.is_new, copy draft.written)
-
+  :writing(draft) = @mode else return
   if @new_wording() is some(wording) {
-    if is_new {
+    if draft.is_new {
       first_added = @document.clauses.size
       @change_to(@document.adding(wording))
       @selected = first_added
     } else {
-      @change_to(@document.replacing_verbatim(@selected, written.trim_end()))
+      @change_to(@document.replacing_verbatim(@selected, draft.with_file_endings.trim_end()))
     }
   }
 

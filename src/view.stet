@@ -153,13 +153,14 @@ fn preview_panel(current: Choice, columns: Size) {
 fn writer(edit app: App, columns: Size, rows: Size) {
   :writing(draft) = edit app.mode else return
   title = if draft.is_new { "New clause" } else { "Edit clause" }
+  var typed = copy draft.text()
   panel("{title} (Enter to finish, Ctrl-J for a new line)", height: :fit, () => {
-    _ = ui.text_input("wording", edit draft.text, max_rows: max(rows / 3, 2))
+    _ = ui.text_input("wording", edit typed, max_rows: max(rows / 3, 2))
   })
 
-  draft.check()
-  if draft.clause_to_show() is some(typed) {
-    findings_view.details(typed, columns, rows)
+  draft.change_to(typed)
+  if draft.clause_to_show() is some(shown) {
+    findings_view.details(shown, columns, rows)
   } else {
     instructions_panel("How to write it")
   }
