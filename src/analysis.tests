@@ -1,4 +1,4 @@
-import ./model { Draft, Group }
+import ./model { ModelSentence, Group }
 import ./reader { reading_covers }
 import ./samples { Link, Links, analyzed, case_for, chain, every_chain, every_combination }
 
@@ -43,10 +43,10 @@ test "nine conditions are too many, even if they repeat" {
 }
 
 // The model's readings are truth tables, with a row for each of `every_combination`.
-fn check_draft(draft: Draft) {
-  combinations = every_combination((draft.names.max() else 0) + 1)
-  expected = draft.meanings(combinations).keys().sorted()
-  found = analyze(sentence.parse(draft.written()) else panic("it has conditions")) else {
+fn check_meanings(modeled: ModelSentence) {
+  combinations = every_combination((modeled.names.max() else 0) + 1)
+  expected = modeled.meanings(combinations).keys().sorted()
+  found = analyze(sentence.parse(modeled.written()) else panic("it has conditions")) else {
     expect expected.is_empty()
     return
   }
@@ -56,7 +56,7 @@ fn check_draft(draft: Draft) {
 }
 
 fn check_against_model(links: [Link]) {
-  check_draft(Draft {
+  check_meanings(ModelSentence {
     names: [0] + links.map(link => link.name),
     joiners: links.map(link => samples.words[link.word]),
     capitals: [false] + links.map(link => link.is_upper),
@@ -77,23 +77,23 @@ fn every_wording(size: Size) -> List<List<Text>> {
     .flat_map(earlier => ["and", "or", "unless", "if", ","].map(joiner => earlier + [copy joiner]))
 }
 
-fn distinct_draft(take joiners: List<Text>) -> Draft {
+fn with_distinct_conditions(take joiners: List<Text>) -> ModelSentence {
   names = List.filled_by(joiners.size + 1, name => name)
-  Draft { names, joiners, capitals: List.filled(names.size, false) }
+  ModelSentence { names, joiners, capitals: List.filled(names.size, false) }
 }
 
 test "every short sentence with series and provisos has each of the model's meanings once" {
-  for joiners in every_wording(each(1..=4)) { check_draft(distinct_draft(joiners)) }
+  for joiners in every_wording(each(1..=4)) { check_meanings(with_distinct_conditions(joiners)) }
 }
 
 test "every sentence of four conditions, with any groups, has each of the model's meanings once" {
   inner: List<Group> = [(0, 1), (1, 2), (2, 3), (0, 2), (1, 3)]
   (one, other) = (each(inner), each(inner))
   for joiners in every_wording(3) {
-    var draft = distinct_draft(joiners)
-    draft.add_group(one)
-    draft.add_group(other)
-    check_draft(draft)
+    var modeled = with_distinct_conditions(joiners)
+    modeled.add_group(one)
+    modeled.add_group(other)
+    check_meanings(modeled)
   }
 }
 
@@ -116,19 +116,19 @@ test "a long sentence with series, provisos and groups has each of the model's m
   steps: Steps,
   places: Places,
 ) {
-  var draft = distinct_draft(steps.map(step => step.joiner()))
-  if each(false, true) { draft.names = [0] + steps.map(step => step.name) }
+  var modeled = with_distinct_conditions(steps.map(step => step.joiner()))
+  if each(false, true) { modeled.names = [0] + steps.map(step => step.name) }
   for (a, b) in places {
-    (one, other) = (a % draft.names.size, b % draft.names.size)
-    draft.add_group((min(one, other), max(one, other)))
+    (one, other) = (a % modeled.names.size, b % modeled.names.size)
+    modeled.add_group((min(one, other), max(one, other)))
   }
 
-  check_draft(draft)
+  check_meanings(modeled)
 }
 
 test "the longest sentence, with series inside series, has each of the model's meanings once" {
   joiners = each(", , , or and or and", ", or , and , or and", "unless , , or if , and")
-  check_draft(distinct_draft(joiners.words().map(word => copy word)))
+  check_meanings(with_distinct_conditions(joiners.words().map(word => copy word)))
 }
 
 test "a reading is shown with parentheses that give its meaning" (links: Links, choice: u16) {

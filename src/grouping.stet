@@ -30,8 +30,9 @@ pub type Case = u8
 
 pub fn holds(case: Case, condition: Position) -> Bool { ((case >> condition) & 1) == 1 }
 
-// Any one condition can be changed without the others, so every combination of them is a Case.
-pub proof fn conditions_are_independent(case: Case, changed: Position, other: Position) {
+// Changing one condition's bit changes no other's, so every combination of conditions is a Case.
+// That includes those that can't happen, which readings.stet leaves out.
+pub proof fn each_condition_has_its_own_bit(case: Case, changed: Position, other: Position) {
   claim holds(case ^ (u8(1) << changed), other) == (holds(case, other) != (other == changed))
 }
 

@@ -21,15 +21,16 @@ data Trailer { margin: Str?, words: Str }
 // `margin` is any indentation that the sentence has in the file, before its own text.
 pub fn rewrite(found: Analysis, reading: Grouping, margin: Str = "") -> Text {
   opening = margin + found.sentence.opening
-  lead = last_line(opening)
+  line_start = last_line(opening)  // the first condition's line, up to that condition
   below = words_below(found.sentence.ending)
 
-  (above, column): (Text, Int) = if gives_way(lead, below) {
-    (opening.trim_suffix(lead), indentation(lead))
+  (above, column): (Text, Int) = if gives_way(line_start, below) {
+    (opening.trim_suffix(line_start), indentation(line_start))
   } else {
-    // The list stays inside any item that `lead` starts. The lines below keep their indentation, so
-    // it moves right until it takes in none of them.
-    own_column = indentation(lead) + if markers.starts_item(lead) { indent.size } else { 0 }
+    // The list stays inside any item that this line starts. The lines below keep their indentation,
+    // so it moves right until it takes in none of them.
+    own_column = indentation(line_start)
+      + if markers.starts_item(line_start) { indent.size } else { 0 }
     (words_above(opening), max(own_column, indentation(below?.margin else "")))
   }
 
@@ -43,14 +44,16 @@ pub fn rewrite(found: Analysis, reading: Grouping, margin: Str = "") -> Text {
   above + lines.join("\n")
 }
 
-// Whether `lead`, the line up to the first condition, is a bullet that holds only the conditions.
-fn gives_way(lead: Str, below: Trailer?) -> Bool {
-  if not markers.starts_item(lead) or not markers.is_bullet(unicode.trim_where(lead, is_pause)) {
+// Whether `line_start`, the line up to the first condition, is a bullet that holds only the
+// conditions.
+fn gives_way(line_start: Str, below: Trailer?) -> Bool {
+  if not markers.starts_item(line_start)
+      or not markers.is_bullet(unicode.trim_where(line_start, is_pause)) {
     return false
   }
 
   trailer = below else return true
-  trailer.margin is some(margin) and indentation(margin) <= indentation(lead)
+  trailer.margin is some(margin) and indentation(margin) <= indentation(line_start)
 }
 
 // Whole lines, with a colon in place of the punctuation and spaces next to the list.

@@ -1,12 +1,13 @@
-// A slow model of what a sentence can mean, written from the ticket's words. It has no trees and no
-// depths, and tries each way of finding a series' items. A meaning is a truth table.
+// A slow model of what a sentence can mean, by the rules in README.md's "Writing a clause". It has
+// no trees and no depths, and tries each way of finding a series' items. A meaning is a truth
+// table.
 import ./samples { every_combination, provisos }
 
 // The places of a group's first and last conditions.
 pub type Group = (Int, Int)
 
 // The condition at place N is named by `names[N]`, and is followed by `joiners[N]`.
-pub data Draft {
+pub data ModelSentence {
   names: List<Int>,
   capitals: List<Bool>,
   joiners: List<Text>,
@@ -14,14 +15,14 @@ pub data Draft {
 }
 
 // Does nothing if the group would overlap another without nesting.
-pub fn Draft.add_group(edit self, group: Group) {
+pub fn ModelSentence.add_group(edit self, group: Group) {
   if @groups.any(other => crosses(group, other) or crosses(other, group)) { return }
   @groups.push(group)
 }
 
 fn crosses(a: Group, b: Group) -> Bool { a.0 < b.0 <= a.1 < b.1 }
 
-pub fn Draft.written(self) -> Text {
+pub fn ModelSentence.written(self) -> Text {
   var text = ""
   for place, name in @names {
     if place > 0 { text.add(" {@joiners[place - 1]} ") }
@@ -35,11 +36,11 @@ pub fn Draft.written(self) -> Text {
 
 type Meanings = Set<List<Bool>>
 
-pub fn Draft.meanings(self, combinations: [List<Bool>]) -> Meanings {
+pub fn ModelSentence.meanings(self, combinations: [List<Bool>]) -> Meanings {
   @meanings_of(0, @names.size - 1, combinations)
 }
 
-fn Draft.meanings_of(self, first: Int, last: Int, combinations: [List<Bool>]) -> Meanings {
+fn ModelSentence.meanings_of(self, first: Int, last: Int, combinations: [List<Bool>]) -> Meanings {
   if first == last {
     return Set.of([combinations.map(truths => truths[@names[first]])])
   }
@@ -61,7 +62,7 @@ fn Draft.meanings_of(self, first: Int, last: Int, combinations: [List<Bool>]) ->
 }
 
 // Two or more items of `series` that are parted by commas, each joined to the next by `word`.
-fn Draft.items_of(
+fn ModelSentence.items_of(
   self,
   first: Int,
   last: Int,
@@ -82,7 +83,7 @@ fn Draft.items_of(
 }
 
 // What's inside a group can only join conditions of that group.
-fn Draft.can_part(self, at: Int, first: Int, last: Int) -> Bool {
+fn ModelSentence.can_part(self, at: Int, first: Int, last: Int) -> Bool {
   @groups.all(group => not (group.0 <= at < group.1) or (group.0 <= first and last <= group.1))
 }
 
@@ -118,7 +119,7 @@ pub fn with_wordings(text: Str) -> Text {
 }
 
 // The combinations of `wordings` in which just one of any two opposites in the sentence is true.
-pub fn Draft.possible_combinations(self) -> List<List<Bool>> {
+pub fn ModelSentence.possible_combinations(self) -> List<List<Bool>> {
   every_combination(wordings.size).filter(truths => @names.all(a => @names.all(b => {
     wordings[a] != "not {wordings[b]}" or truths[a] != truths[b]
   })))

@@ -3,7 +3,7 @@ import ./editor { Editor, screen_after }
 import ./example_check { check_example }
 import ./findings_view
 import ./keyboard { down, pasted, right }
-import ./model { Draft, with_wordings, wordings }
+import ./model { ModelSentence, with_wordings, wordings }
 import ./reader { reading_covers }
 import ./samples { Link, Links, analyzed, every_chain }
 import ./screen { unwrapped }
@@ -126,23 +126,23 @@ fn with_names(text: Str) -> Text {
 
 // The sentence has each of the model's meanings once, and `keys` lead to a case that could happen.
 fn check_against_model(links: [Link], keys: Str) {
-  draft = Draft {
+  modeled = ModelSentence {
     names: [0] + links.map(link => link.name),
     joiners: links.map(link => samples.words[link.word]),
     capitals: [false] + links.map(link => link.is_upper),
   }
 
-  text = with_wordings(draft.written())
-  possible = draft.possible_combinations()
+  text = with_wordings(modeled.written())
+  possible = modeled.possible_combinations()
   found = analyzed(text)
   meanings = found.readings
     .map(reading => with_names(found.parenthesized(reading)))
     .map(reading => possible.map(truths => reading_covers(reading, truths)))
-  expect meanings.sorted() == draft.meanings(possible).keys().sorted()
+  expect meanings.sorted() == modeled.meanings(possible).keys().sorted()
 
   screen = with_names(words_shown(text, keys))
   expect screen.contains("A case where it matters") == (meanings.size > 1)
-  if meanings.size > 1 { check_example(screen, draft.names, possible) }
+  if meanings.size > 1 { check_example(screen, modeled.names, possible) }
 }
 
 type Arrows = List<Bool> where it.size <= 6

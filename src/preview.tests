@@ -124,13 +124,13 @@ fn OwnLine.written(self) -> Text {
 
 test "however a clause is indented, its preview has whole words and the same nesting" (
   above: OwnLines,
-  lead: OwnLine,
+  line_start: OwnLine,
   drawn: WordedSentence,
   below: OwnLines,
   reading: u16,
   screen: LargeScreen,
 ) {
-  line = "{lead.written()} {drawn.written(short_words)}"
+  line = "{line_start.written()} {drawn.written(short_words)}"
   lines = above.map(own => own.written()) + [line] + below.map(own => own.written())
   check_nesting(preview_lines(lines.join("\n"), screen.size(), reading))
 }

@@ -5,7 +5,8 @@ import ./sentence
 pub const flood = "We cover [flood] or [storm] and [the home is occupied]."
 
 pub fn analyzed(text: Str) -> Analysis {
-  analyze(sentence.parse(text) else panic("it has no conditions")) else panic("it's too long")
+  written = sentence.parse(text) else panic("it has no conditions")
+  analyze(written) else panic("it has too many conditions, or a series that nothing closes")
 }
 
 // A connecting word, and the condition that follows it.
@@ -50,7 +51,8 @@ pub fn every_combination(size: Size) -> List<List<Bool>> {
   every_combination(size - 1).flat_map(truths => [truths + [false], truths + [true]])
 }
 
-// The ticket's other words for "and", and for "unless".
+// The other words for "and", and for "unless", as README.md lists them. The tests' lists of words
+// are kept apart from the code's, so that a slip in one shows.
 pub const provisos = [
   "if", "only if", "but only if", "when", "where", "while", "provided", "provided that",
   "as long as", "so long as",
