@@ -118,10 +118,17 @@ fn marker_column(line: Str) -> Int? {
 
 fn is_empty_line(line: Str) -> Bool { unicode.words(line).is_empty() }
 
+const list_headings = [
+  "- all of these:",
+  "- not all of these:",
+  "- at least one of these:",
+  "- none of these:",
+]
+
 // Whether the first of these lines ends a lead-in that reaches the last.
 fn reaches(lines: [Str]) -> Bool {
   last_word = unicode.words(lines[0]).last() else return false
-  if not last_word.ends_with(":") or lines[0].trim() == "- none of these:" { return false }
+  if not last_word.ends_with(":") or list_headings.has(lines[0].trim()) { return false }
 
   next = lines[1..].first_where(line => not is_empty_line(line)) else return false
   first_column = marker_column(next) else return false
@@ -211,4 +218,10 @@ test "a draft has the warnings that it has once it's finished" (lines: Lines, la
 
 test "a line that only ends like a list's heading may be a lead-in" {
   check_warnings(Document("- - none of these:\n\n    - [a]."))
+}
+
+test "the heading that a rewrite writes isn't a lead-in" {
+  saved = saved_after("- Never\n- [a] or [b].\n\t- We pay [a].\n", ["\r", "\r"])
+  expect verdicts(saved) == ["list?", "1 reading"]
+  check_warnings(Document(saved))
 }
